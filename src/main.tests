@@ -1,0 +1,62 @@
+// These tests run the real main on a simulated network, disk and clock.
+import tasks
+import server/scenarios { power_loss, set_disk_fault, start, write_bytes }
+
+with scenarios
+
+fn with_server(scenario: fn()) {
+  scenarios.run(main, settings: ["--listen", "127.0.0.1:8090"], scenario)
+}
+
+// Sends a request on the named connection, which stays open. Returns the reply, which is empty if
+// there wasn't one.
+fn send(connection: Str, request: Str) -> Text {
+  write_bytes(connection, "{request}\n", 10s).bytes().utf8_lossy().trim_end()
+}
+
+// ## Rotas
+
+test "rotas can be set, replaced and dropped, and they survive a power failure" {
+  with_server(() => {
+    expect send("ann", "ROTA fitter 2027-02-01 off") == "OK"
+    expect send("ann", "ROTA fitter 2027-01-04 06:00 weld 14:00") == "OK"
+    expect send("ann", "ROTA fitter 2027-01-04 22:00 press 02:00 weld 06:00") == "OK"
+    expect send("ann", "ROTA packer 2027-01-04 06:00 packing 14:00") == "OK"
+    expect send("ann", "DROP packer 2027-01-04") == "OK"
+    expect send("ann", "DROP packer 2027-01-04") == "ERR missing: that job has no such rota"
+
+    power_loss()
+    start([])
+    expect send("bo", "JOBS") == "fitter\nOK"
+    expect send("bo", "ROTAS fitter")
+      == "2027-01-04 22:00 press 02:00 weld 06:00\n2027-02-01 off\nOK"
+  })
+}
+
+test "a change that can't be saved isn't confirmed or shown" {
+  with_server(() => {
+    set_disk_fault(:full)
+    expect send("ann", "ROTA fitter 2027-01-04 off").starts_with("ERR down")
+    expect send("ann", "JOBS") == "OK"
+  })
+}
+
+test "when two hygienists drop a rota at once, one of them is told that it's gone" {
+  with_server(() => {
+    expect send("ann", "ROTA fitter 2027-01-04 off") == "OK"
+    replies =
+      simulate(only: [], () => tasks.map(["ann", "bo"], who => send(who, "DROP fitter 2027-01-04")))
+    expect replies.sorted() == ["ERR missing: that job has no such rota", "OK"]
+  })
+}
+
+// ## Connections
+
+test "a line that isn't a command closes the connection, and the lines after it aren't run" {
+  with_server(() => {
+    reply = write_bytes("ann", "HELLO\nROTA fitter 2027-01-04 off\n", 1s)
+    expect reply.bytes() == "ERR unknown: there's no such command\n" and reply.is_closed()
+    expect send("bo", "JOBS") == "OK"
+    expect send("bo", "x".repeat(5_000)) == "ERR line: a line has 4096 bytes at most"
+  })
+}

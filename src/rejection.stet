@@ -1,0 +1,11 @@
+// Why a hygienist's request was refused. The reply is "ERR name: explanation".
+pub table Rejection | explanation: Str {
+  unknown           | "there's no such command"
+  arguments         | "that command takes a different number of words"
+  name              | "a name is 1 to 32 of a-z, 0-9, - and _"
+  date              | "a date is written as 2027-01-31"
+  shift             | "a shift is times and areas in turn, as in 06:00 press 10:00 packing 14:00"
+  long              | "a shift lasts 24 hours at most, so check the order of its times"
+  missing           | "that job has no such rota"
+  full              | "there's no room for another job or rota"
+}

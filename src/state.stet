@@ -1,0 +1,51 @@
+// The saved data.
+import time { Date }
+import server/saved_state
+import server/store
+import ./names { Name }
+import ./rejection { Rejection }
+import ./rota { Rota }
+
+// These quotas bound the size of a reply.
+const max_jobs = 1_000
+const max_rotas_per_job = 4_000
+
+// A rota is in force from the date in its key until the job's next one, so a new rota leaves the
+// reports of earlier days alone.
+pub type State { rotas: store.Table<(Name, Date), Rota> = store.Table() }
+
+pub State is store.Tables
+
+pub State is saved_state.Stored {
+  fn rules(_before: State, _after: State, edit _tx: saved_state.Tx) {}
+}
+
+pub const database = saved_state.Database<State>.new()
+
+// Every job that has a rota, in order of name.
+pub fn State.jobs(self) -> List<Name> {
+  var jobs = List<Name>(), next = @rotas.all().limit(1).keys()
+  while next.first() is some((job, _)) {
+    jobs.push(job)
+    next = @rotas.all().after(job).limit(1).keys()
+  }
+
+  jobs
+}
+
+// A job's rotas and their first days, earliest first.
+pub fn State.rotas_of(self, job: Name) -> List<(Date, Rota)> {
+  @rotas.all().under(job).map(row => (row.key().1, row.value()))
+}
+
+pub fn State.set_rota(edit self, job: Name, from: Date, rota: Rota) fails Rejection {
+  count = @rotas.count_under(job)
+  if count == 0 and @jobs().size >= max_jobs { fail :full }
+  if count >= max_rotas_per_job and not @rotas.has((job, from)) { fail :full }
+  @rotas.put((job, from), rota)
+}
+
+pub fn State.drop_rota(edit self, job: Name, from: Date) fails Rejection {
+  if not @rotas.has((job, from)) { fail :missing }
+  @rotas.remove((job, from))
+}

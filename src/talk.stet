@@ -1,0 +1,68 @@
+// Handles a hygienist's connection. A reply is any number of lines, and then one that begins with
+// OK or ERR. A change gets its OK only once it's on disk.
+import error
+import net
+import tasks
+import server/listener
+import server/rules
+import ./protocol { Request }
+import ./rejection { Rejection }
+import ./state { database, State }
+
+const max_line_size = 4_096
+
+pub const options: listener.Options = listener.Options {
+  idle_timeout: 15m,  // A person may be typing.
+  request_read_timeout: 60s,
+  shutdown_timeout: 4s,
+}
+
+pub fn handle_connection(edit connection: listener.Connection) {
+  loop {
+    connection.mark_idle()  // A shutdown doesn't wait for a connection that is between requests.
+    line = connection.read_line(max_line_size)
+    lines = respond(protocol.parse(line)) catch e {
+      match e {
+        // The client may be speaking another protocol, so its later lines mustn't run as commands.
+        Rejection(:unknown) => return connection.send(refusal(:unknown))
+        Rejection(reason) => connection.send(refusal(reason))
+        error.Error(failure) => {
+          Log.line("the store failed: {failure}")
+          connection.send("ERR down: the store failed, and a change may or may not be saved\n")
+        }
+      }
+
+      continue
+    }
+
+    for text in lines { connection.send("{text}\n") }
+    connection.send("OK\n")
+  }
+}
+
+pub fn send_goodbye(socket: net.Conn, reason: listener.EndReason) {
+  match reason {
+    :full => _ = Net.write(socket, "ERR busy: there are too many connections\n")
+    :too_long => _ = Net.write(socket, "ERR line: a line has {max_line_size} bytes at most\n")
+    :draining | :idle | :stopped(_) | :closed | :aborted => {}
+  }
+}
+
+fn refusal(reason: Rejection) -> Text { "ERR {reason.name}: {reason.explanation}\n" }
+
+// Returns the lines that come before OK.
+fn respond(request: Request) -> List<Text> {
+  match request {
+    :set_rota(job, from, rota) => save(state => state.set_rota(job, from, rota))
+    :drop_rota(job, from) => save(state => state.drop_rota(job, from))
+    :list_jobs => database.state().jobs().map(job => "{job}")
+    :list_rotas(job) =>
+      database.state().rotas_of(job).map(((from, rota)) => "{from} {rota.words()}")
+  }
+}
+
+// Makes a change, whose reply has no lines before its OK.
+fn save(apply: pure fn(edit State) fails Rejection uses nothing) -> List<Text> {
+  database.change(rules.no_caller(), (state, _) => apply(edit state))
+  []
+}
