@@ -4,9 +4,21 @@ import server/scenarios { power_loss, set_disk_fault, start, write_bytes }
 
 with scenarios
 
+const hygienist_token = "hygienist-0123456789"
+
+// The connection "ann" is signed in when the scenario begins.
 fn with_server(scenario: fn()) {
-  scenarios.run(main, settings: ["--listen", "127.0.0.1:8090"], scenario)
+  scenarios.run(
+    main,
+    settings: ["--listen", "127.0.0.1:8090", "HYGIENISTS=ann:{hygienist_token}"],
+    () => {
+      sign_in("ann")
+      scenario()
+    },
+  )
 }
+
+fn sign_in(connection: Str) { expect send(connection, "AUTH {hygienist_token}") == "OK" }
 
 // Sends a request on the named connection, which stays open. Returns the reply, which is empty if
 // there wasn't one.
@@ -27,6 +39,7 @@ test "rotas can be set, replaced and dropped, and they survive a power failure" 
 
     power_loss()
     start([])
+    sign_in("bo")
     expect send("bo", "JOBS") == "fitter\nOK"
     expect send("bo", "ROTAS fitter")
       == "2027-01-04 22:00 press 02:00 weld 06:00\n2027-02-01 off\nOK"
@@ -44,6 +57,7 @@ test "a change that can't be saved isn't confirmed or shown" {
 test "when two hygienists drop a rota at once, one of them is told that it's gone" {
   with_server(() => {
     expect send("ann", "ROTA fitter 2027-01-04 off") == "OK"
+    sign_in("bo")
     replies =
       simulate(only: [], () => tasks.map(["ann", "bo"], who => send(who, "DROP fitter 2027-01-04")))
     expect replies.sorted() == ["ERR missing: that job has no such rota", "OK"]
@@ -52,10 +66,21 @@ test "when two hygienists drop a rota at once, one of them is told that it's gon
 
 // ## Connections
 
+test "nothing runs without a hygienist's token" {
+  with_server(() => {
+    first_line = each("AUTH wrong-0123456789abcdef", "AUTH", "JOBS", "ROTA fitter 2027-01-04 off")
+    reply = write_bytes("stranger", "{first_line}\nROTA fitter 2027-01-04 off\n", 1s)
+    expect reply.bytes() == "ERR token: begin with AUTH and a hygienist's token\n"
+    expect reply.is_closed()
+    expect send("ann", "JOBS") == "OK"
+  })
+}
+
 test "a line that isn't a command closes the connection, and the lines after it aren't run" {
   with_server(() => {
     reply = write_bytes("ann", "HELLO\nROTA fitter 2027-01-04 off\n", 1s)
     expect reply.bytes() == "ERR unknown: there's no such command\n" and reply.is_closed()
+    sign_in("bo")
     expect send("bo", "JOBS") == "OK"
     expect send("bo", "x".repeat(5_000)) == "ERR line: a line has 4096 bytes at most"
   })

@@ -10,6 +10,12 @@ pub type Request =
   | list_jobs
   | list_rotas(job: Name)
 
+// Returns the token in a connection's first line.
+pub fn parse_sign_in(line: [u8]) -> Text? {
+  ["AUTH", token] = (try line.utf8()).words().list()[..] else return none
+  token
+}
+
 pub fn parse(line: [u8]) -> Request fails Rejection {
   words = (line.utf8() else fail :unknown).words().list()
   match words {

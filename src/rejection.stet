@@ -1,5 +1,6 @@
 // Why a hygienist's request was refused. The reply is "ERR name: explanation".
 pub table Rejection | explanation: Str {
+  token             | "begin with AUTH and a hygienist's token"
   unknown           | "there's no such command"
   arguments         | "that command takes a different number of words"
   name              | "a name is 1 to 32 of a-z, 0-9, - and _"

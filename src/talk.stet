@@ -3,6 +3,8 @@
 import error
 import net
 import tasks
+import server/auth_throttle
+import server/config
 import server/listener
 import server/rules
 import ./protocol { Request }
@@ -17,7 +19,20 @@ pub const options: listener.Options = listener.Options {
   shutdown_timeout: 4s,
 }
 
-pub fn handle_connection(edit connection: listener.Connection) {
+pub fn handle_connection(edit connection: listener.Connection, hygienists: config.Tokens) {
+  claim before serve_requests(_) { auth_throttle.verify_token_text returned :valid(_) }
+
+  if not sign_in(edit connection, hygienists) { return connection.send(refusal(:token)) }
+  connection.send("OK\n")
+  serve_requests(edit connection)
+}
+
+fn sign_in(edit connection: listener.Connection, hygienists: config.Tokens) -> Bool {
+  token = protocol.parse_sign_in(connection.read_line(max_line_size)) else return false
+  auth_throttle.verify_token_text(connection.socket, token, hygienists) is :valid(_)
+}
+
+fn serve_requests(edit connection: listener.Connection) {
   loop {
     connection.mark_idle()  // A shutdown doesn't wait for a connection that is between requests.
     line = connection.read_line(max_line_size)
