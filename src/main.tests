@@ -26,6 +26,21 @@ fn send(connection: Str, request: Str) -> Text {
   write_bytes(connection, "{request}\n", 10s).bytes().utf8_lossy().trim_end()
 }
 
+// ## The limit
+
+test "there's no limit until the hygienist chooses one, and then it's kept" {
+  with_server(() => {
+    expect send("ann", "LIMIT").starts_with("ERR no_limit")
+    expect send("ann", "LIMIT 87.5 3") == "OK"
+    expect send("ann", "LIMIT 90 0").starts_with("ERR limit")
+
+    power_loss()
+    start([])
+    sign_in("bo")
+    expect send("bo", "LIMIT") == "limit 87.5 dB for 8 hours, exchange rate 3.0 dB\nOK"
+  })
+}
+
 // ## Rotas
 
 test "rotas can be set, replaced and dropped, and they survive a power failure" {

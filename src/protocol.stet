@@ -1,10 +1,14 @@
 // Parses a hygienist's line into a request. README.md describes the commands.
 import time { Date }
+import ./decibels
+import ./dose { Criterion, ExchangeRate, Limit }
 import ./names { Name }
 import ./rejection { Rejection }
 import ./rota { Rota }
 
 pub type Request =
+  | set_criterion(Criterion)
+  | show_criterion
   | set_rota(job: Name, from: Date, rota: Rota)
   | drop_rota(job: Name, from: Date)
   | list_jobs
@@ -19,20 +23,30 @@ pub fn parse_sign_in(line: [u8]) -> Text? {
 pub fn parse(line: [u8]) -> Request fails Rejection {
   words = (line.utf8() else fail :unknown).words().list()
   match words {
+    ["LIMIT", limit, rate] => :set_criterion(parse_criterion(limit, rate) else fail :limit)
+    ["LIMIT"] => :show_criterion
     ["ROTA", job, from, "off"] => :set_rota(parse_name(job), parse_date(from), :off)
     ["ROTA", job, from, ..] =>
       :set_rota(parse_name(job), parse_date(from), :works(rota.parse_shift(words[3..])))
     ["DROP", job, from] => :drop_rota(parse_name(job), parse_date(from))
     ["JOBS"] => :list_jobs
     ["ROTAS", job] => :list_rotas(parse_name(job))
-    ["ROTA" | "DROP" | "JOBS" | "ROTAS", ..] => fail :arguments
+    ["LIMIT" | "ROTA" | "DROP" | "JOBS" | "ROTAS", ..] => fail :arguments
     else => fail :unknown
+  }
+}
+
+fn parse_criterion(limit: Str, exchange_rate: Str) -> Criterion? {
+  Criterion {
+    limit: try Limit.of(try decibels.parse(limit)),
+    exchange_rate: try ExchangeRate.of(try decibels.parse(exchange_rate)),
   }
 }
 
 fn parse_name(word: Str) -> Name fails Rejection { Name.of(word) else fail :name }
 fn parse_date(word: Str) -> Date fails Rejection { Date.parse(word) else fail :date }
 
+expect parse("LIMIT {each("3 85", "85 0", "85 -3", "120.1 3", "85 3.01")}") fails :limit
 expect parse("ROTA fitter 2027-02-30 off") fails :date
 expect parse("ROTA Fitter 2027-02-01 off") fails :name
 expect parse("ROTA fitter 2027-02-01") fails :shift

@@ -7,6 +7,8 @@ pub table Rejection | explanation: Str {
   date              | "a date is written as 2027-01-31"
   shift             | "a shift is times and areas in turn, as in 06:00 press 10:00 packing 14:00"
   long              | "a shift lasts 24 hours at most, so check the order of its times"
+  limit             | "a limit is 60 to 120 dB and an exchange rate is 2 to 10 dB, to one decimal place"
+  no_limit          | "choose a limit and an exchange rate first, as in LIMIT 85 3"
   missing           | "that job has no such rota"
   full              | "there's no room for another job or rota"
 }

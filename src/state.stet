@@ -2,6 +2,7 @@
 import time { Date }
 import server/saved_state
 import server/store
+import ./dose { Criterion }
 import ./names { Name }
 import ./rejection { Rejection }
 import ./rota { Rota }
@@ -10,9 +11,14 @@ import ./rota { Rota }
 const max_jobs = 1_000
 const max_rotas_per_job = 4_000
 
-// A rota is in force from the date in its key until the job's next one, so a new rota leaves the
-// reports of earlier days alone.
-pub type State { rotas: store.Table<(Name, Date), Rota> = store.Table() }
+pub type State {
+  // There's no default, since the law differs from place to place.
+  pub criterion: Criterion? = none,
+
+  // A rota is in force from the date in its key until the job's next one, so a new rota leaves the
+  // reports of earlier days alone.
+  rotas: store.Table<(Name, Date), Rota> = store.Table(),
+}
 
 pub State is store.Tables
 
@@ -21,6 +27,10 @@ pub State is saved_state.Stored {
 }
 
 pub const database = saved_state.Database<State>.new()
+
+pub fn State.chosen_criterion(self) -> Criterion fails Rejection { @criterion else fail :no_limit }
+
+// ## Rotas
 
 // Every job that has a rota, in order of name.
 pub fn State.jobs(self) -> List<Name> {

@@ -68,6 +68,8 @@ fn refusal(reason: Rejection) -> Text { "ERR {reason.name}: {reason.explanation}
 // Returns the lines that come before OK.
 fn respond(request: Request) -> List<Text> {
   match request {
+    :set_criterion(criterion) => save(state => { state.criterion = criterion })
+    :show_criterion => [database.state().chosen_criterion().description()]
     :set_rota(job, from, rota) => save(state => state.set_rota(job, from, rota))
     :drop_rota(job, from) => save(state => state.drop_rota(job, from))
     :list_jobs => database.state().jobs().map(job => "{job}")

@@ -1,0 +1,52 @@
+// The dose formula. The limit is the level that's allowed for eight hours, and each rise by the
+// exchange rate halves that time. So a second at some level adds
+//
+//     2 ^ ((level - limit) / exchange rate)
+//
+// seconds' worth of the limit. Doses are whole numbers, so that they add up exactly in any order,
+// and eight hours at the limit is exactly 100%.
+import ./decibels { Level }
+
+// These are in tenths of a decibel. They reach well past the usual choices, and keep a day of the
+// loudest sound within a Dose.
+pub type Limit = Int where 600 <= it <= 1_200
+pub type ExchangeRate = Int where 20 <= it <= 100
+
+pub data Criterion { limit: Limit, exchange_rate: ExchangeRate }
+
+// In billionths of a second at the limit.
+pub type Dose = i128
+
+const second_at_limit = 1_000_000_000
+pub const full_dose: Dose = 8 * 60 * 60 * second_at_limit
+
+// What one second at a level adds to a dose. It's rounded up, in the worker's favor.
+pub fn Criterion.dose_per_second(self, level: Level) -> Dose {
+  claim result > 0
+  claim if level == @limit { result * 8 * 60 * 60 == full_dose }
+
+  excess = level - @limit
+  doublings = excess.floor_div(@exchange_rate)
+  base = part_of_doubling(excess.floor_mod(@exchange_rate), @exchange_rate)
+  if doublings >= 0 { i128(base) << doublings } else { base.ceil_div(1 << -doublings) }
+}
+
+// Returns second_at_limit * 2 ^ (rise / exchange_rate).
+fn part_of_doubling(rise: Int, exchange_rate: ExchangeRate) -> Int {
+  if rise == 0 { return second_at_limit }
+  scaled = (F64(rise) / F64(exchange_rate)).exp2() * F64(second_at_limit)
+  scaled.ceil().to_int(second_at_limit, 2 * second_at_limit)
+    else panic("a rise under the exchange rate less than doubles a dose")
+}
+
+// From the limit up, a rise by the exchange rate halves the allowed time.
+pub proof fn exchange_rate_doubles_the_dose(criterion: Criterion, level: Level, louder: Level) {
+  require level >= criterion.limit, louder == level + criterion.exchange_rate
+  claim if criterion.dose_per_second(level) returns dose {
+    if criterion.dose_per_second(louder) returns louder_dose { louder_dose == 2 * dose }
+  }
+}
+
+pub fn Criterion.description(self) -> Text {
+  "limit {decibels.text(@limit)} dB for 8 hours, exchange rate {decibels.text(@exchange_rate)} dB"
+}
