@@ -3,6 +3,7 @@ import time { Date }
 import server/saved_state
 import server/store
 import ./dose { Criterion }
+import ./minutes { Minute, MinuteNumber, Reading }
 import ./names { Name }
 import ./rejection { Rejection }
 import ./rota { Rota }
@@ -18,6 +19,9 @@ pub type State {
   // A rota is in force from the date in its key until the job's next one, so a new rota leaves the
   // reports of earlier days alone.
   rotas: store.Table<(Name, Date), Rota> = store.Table(),
+
+  // What each area's meter heard. A minute with no readings has no row.
+  heard: store.Table<(Name, MinuteNumber), Minute, store.OnDisk> = store.Table(),
 }
 
 pub State is store.Tables
@@ -58,4 +62,26 @@ pub fn State.set_rota(edit self, job: Name, from: Date, rota: Rota) fails Reject
 pub fn State.drop_rota(edit self, job: Name, from: Date) fails Rejection {
   if not @rotas.has((job, from)) { fail :missing }
   @rotas.remove((job, from))
+}
+
+// ## Readings
+
+pub fn State.record(edit self, area: Name, reading: Reading) {
+  for number in reading.first_minute()..=reading.last_minute() {
+    before = @heard.get((area, number)) else Minute {}
+    @heard.put((area, number), before.with_reading(number, reading))
+  }
+}
+
+// Every minute from `first` up to `end` in an area, whether or not anything was heard in it.
+pub fn State.minutes_in(self, area: Name, first: MinuteNumber, end: MinuteNumber) -> List<Minute> {
+  require first <= end
+  claim result.size == end - first
+
+  var found = List.filled(end - first, Minute {})
+  for row in @heard.all().from((area, first)).before((area, end)) {
+    found[row.key().1 - first] = row.value()
+  }
+
+  found
 }

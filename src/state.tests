@@ -25,3 +25,25 @@ test "at a quota, a rota can be replaced but not added" {
   state.drop_rota("job1", monday)
   state.set_rota("weld", monday, :off)
 }
+
+test "a reading that spans two minutes is split between them, in its own area" {
+  var state = State {}
+  state.record("press", Reading { start: 650, seconds: 15, level: 900, overloaded: true })
+  [before, first, second, after] = state.minutes_in("press", 9, 13)[..] else panic("four minutes")
+  expect before == Minute {} and after == Minute {}
+  expect first.levels[49..51] == [none, 900] and first.levels.count(level => level == 900) == 10
+  expect second.levels[4..6] == [900, none] and second.levels.count(level => level == 900) == 5
+  expect first.overloaded and second.overloaded
+  expect state.minutes_in(each("pres", "press2"), 10, 12) == [Minute {}, Minute {}]
+}
+
+test "a minute is measured only once every second is covered" {
+  var state = State {}
+  reading = Reading { start: 0, seconds: 59, level: 800, overloaded: false }
+  for _ in 0..2 { state.record("press", reading) }
+  expect not state.minutes_in("press", 0, 1)[0].is_measured()
+
+  state.record("press", Reading { ..reading, start: 59, seconds: 1, overloaded: true })
+  expect state.minutes_in("press", 0, 2).map(minute => minute.is_measured()) == [true, false]
+  expect state.minutes_in("press", 0, 2).map(minute => minute.overloaded) == [true, false]
+}
