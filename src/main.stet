@@ -1,4 +1,5 @@
-// HYGIENISTS=name:token,… noisedose --listen HOST:PORT [--data DIR]
+// HYGIENISTS=name:token,… METERS=area:token,…
+// noisedose --listen HOST:PORT --meters HOST:PORT [--data DIR]
 //
 // Works out each job's daily noise dose. README.md describes the protocol.
 import cli
@@ -9,22 +10,52 @@ import server/config
 import server/listener
 import server/saved_state
 import server/saved_state_disk
+import ./meters
+import ./names { Name }
 import ./state { database }
 import ./talk
 
 data Options is cli.Cli {
   listen: net.Address,  // where hygienists connect, by TCP
+  meters: net.Address,  // where meters send readings, by UDP
   data: cli.File?,      // the folder for saved data (data by default)
 }
 
-fn serve(address: net.Address, hygienists: config.Tokens) {
+type Callers { hygienists: config.Tokens, meters: config.Tokens }
+
+fn read_callers() -> Callers {
+  callers = Callers {
+    hygienists: config.tokens_from_env("HYGIENISTS"),
+    meters: config.tokens_from_env("METERS"),
+  }
+
+  if callers.meters.names().any(area => Name.of(area) is none) {
+    fail config.exit_error(2, "an area's name in METERS is 1 to 32 of a-z, 0-9, - and _")
+  }
+
+  if callers.meters.overlaps(callers.hygienists) {
+    fail config.exit_error(2, "a meter can't have a hygienist's token")
+  }
+
+  callers
+}
+
+fn serve(options: Options, callers: Callers) {
+  socket = net.listen_udp(options.meters.host, options.meters.port)
   has_listened = listener.serve(
-    address.host,
-    address.port,
+    options.listen.host,
+    options.listen.port,
     talk.options,
-    port => Console.line("listening on {address.line_with_port(port)}"),
-    connection => talk.handle_connection(edit connection, hygienists),
+    port => Console.line("listening on {options.listen.line_with_port(port)}"),
+    connection => talk.handle_connection(edit connection, callers.hygienists),
     talk.send_goodbye,
+    background: () => {
+      meters.serve(socket, callers.meters)
+      if not tasks.is_canceled() {
+        Log.line("the meters' socket failed")
+        tasks.quit(1)
+      }
+    },
   )
   if not has_listened { tasks.quit(1) }
 }
@@ -34,9 +65,9 @@ fn serve(address: net.Address, hygienists: config.Tokens) {
 fn main() {
   system.private_file_modes()  // so that this machine's other users can't read what it saves
   options = cli.read<Options>("noisedose")
-  hygienists = config.tokens_from_env("HYGIENISTS")
+  callers = read_callers()
   data: Path = options.data?.path() else "data"
   with saved_state.Store = saved_state_disk.open_in(database, data) {
-    database.upkeep().run(() => serve(options.listen, hygienists))
+    database.upkeep().run(() => serve(options, callers))
   }
 }

@@ -1,22 +1,40 @@
 // These tests run the real main on a simulated network, disk and clock.
 import tasks
-import server/scenarios { power_loss, set_disk_fault, start, write_bytes }
+import time
+import server/scenarios {
+  checkpoint, move_clock, power_loss, run_command, send_sigterm, set_disk_fault, start,
+  udp_connect_to, write_bytes,
+}
 
 with scenarios
 
 const hygienist_token = "hygienist-0123456789"
 
-// The connection "ann" is signed in when the scenario begins.
+const arguments = "--listen 127.0.0.1:8090 --meters 127.0.0.1:8091"
+const areas: List<Text> = ["press", "weld", "canteen"]
+
+// The scenario begins at noon on 2027-01-05, with the connection "ann" signed in. Each area's meter
+// has a socket of the same name.
 fn with_server(scenario: fn()) {
-  scenarios.run(
-    main,
-    settings: ["--listen", "127.0.0.1:8090", "HYGIENISTS=ann:{hygienist_token}"],
-    () => {
-      sign_in("ann")
-      scenario()
-    },
-  )
+  meter_tokens = areas.map(area => "{area}:{meter_token(area)}").join(",")
+  variables = "HYGIENISTS=ann:{hygienist_token} METERS={meter_tokens}"
+  scenarios.run(main, settings: "{arguments} {variables}".words().list(), () => {
+    move_clock(Duration.from_ms(unix_time("05T12:00") * 1_000 - checkpoint().at))
+    for area in areas { udp_connect_to(area, 8091) }
+    sign_in("ann")
+    scenario()
+  })
 }
+
+fn meter_token(area: Str) -> Text { "{area}-0123456789abcdef" }
+
+// Takes a day of January 2027 and a time in UTC, as in "04T06:00".
+fn unix_time(day_and_time: Str) -> Int {
+  (time.parse("2027-01-{day_and_time}:00Z") else panic("a bad time in a test")).seconds()
+}
+
+// Sends a datagram from an area's meter, and returns the reply.
+fn send_reading(area: Str, reading: Str) -> Text { send(area, "{meter_token(area)} {reading}") }
 
 fn sign_in(connection: Str) { expect send(connection, "AUTH {hygienist_token}") == "OK" }
 
@@ -76,6 +94,51 @@ test "when two hygienists drop a rota at once, one of them is told that it's gon
     replies =
       simulate(only: [], () => tasks.map(["ann", "bo"], who => send(who, "DROP fitter 2027-01-04")))
     expect replies.sorted() == ["ERR missing: that job has no such rota", "OK"]
+  })
+}
+
+// ## Readings
+
+test "a reading is confirmed, unless it's malformed, from the future or can't be saved" {
+  with_server(() => {
+    noon = unix_time("05T12:00")
+    expect send_reading("press", "{noon + 30} 60 91.5 ok") == "ERR future {noon + 30} 60"
+    expect send_reading("press", "{noon} 60 91.5 ok") == "OK {noon} 60"
+    expect send_reading("press", "{noon} 60 91.5") == "ERR bad"
+
+    set_disk_fault(:full)
+    expect send_reading("weld", "{noon} 1 80 ok") == "ERR down {noon} 1"
+    set_disk_fault(:ok)
+    expect send_reading("weld", "{noon} 1 80 ok") == "OK {noon} 1"
+  })
+}
+
+test "a datagram without a meter's token gets no reply, and the server carries on" {
+  with_server(() => {
+    for token in ["", "wrong-0123456789abcdef", hygienist_token, "x".repeat(600)] {
+      expect send("press", "{token} 600 60 91.5 ok") == ""
+    }
+
+    expect write_bytes("press", [0xff, 0], 1s).bytes().is_empty()
+    expect send_reading("press", "600 60 91.5 ok") == "OK 600 60"
+    expect send("bo", "AUTH {meter_token("press")}").starts_with("ERR token")
+  })
+}
+
+// ## Starting and stopping
+
+test "it won't start with a badly named area, or a meter that has a hygienist's token" {
+  scenarios.run(main, autostart: false, () => {
+    meter = each("Press:{meter_token("press")}", "press:{hygienist_token}")
+    expect run_command("HYGIENISTS=ann:{hygienist_token} METERS={meter} {arguments}").exit_code == 2
+  })
+}
+
+test "a shutdown doesn't wait for meters or for an idle hygienist" {
+  with_server(() => {
+    since = checkpoint()
+    send_sigterm()
+    expect since.exit_codes() == [0] and checkpoint().at - since.at < 1_000
   })
 }
 
