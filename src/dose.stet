@@ -22,29 +22,40 @@ pub const full_dose: Dose = 8 * 60 * 60 * second_at_limit
 
 // What one second at a level adds to a dose. It's rounded up, in the worker's favor.
 pub fn Criterion.dose_per_second(self, level: Level) -> Dose {
-  claim result > 0
+  claim never panics
+  claim 0 < result <= 1 << 101
   claim if level == @limit { result * 8 * 60 * 60 == full_dose }
 
   excess = level - @limit
   doublings = excess.floor_div(@exchange_rate)
-  base = part_of_doubling(excess.floor_mod(@exchange_rate), @exchange_rate)
+  rise = excess.floor_mod(@exchange_rate)
+  base = if rise == 0 { second_at_limit } else { parts_of_doubling[@exchange_rate][rise] }
   if doublings >= 0 { i128(base) << doublings } else { base.ceil_div(1 << -doublings) }
 }
 
-// Returns second_at_limit * 2 ^ (rise / exchange_rate).
-fn part_of_doubling(rise: Int, exchange_rate: ExchangeRate) -> Int {
-  if rise == 0 { return second_at_limit }
-  scaled = (F64(rise) / F64(exchange_rate)).exp2() * F64(second_at_limit)
-  scaled.ceil().to_int(second_at_limit, 2 * second_at_limit)
-    else panic("a rise under the exchange rate less than doubles a dose")
+type PartOfDoubling = Int where second_at_limit <= it <= 2 * second_at_limit
+
+// second_at_limit * 2 ^ (rise / exchange rate), by exchange rate and then rise. It's worked out as
+// the program is built, so a report needs no floats to add up a dose.
+const parts_of_doubling: [[PartOfDoubling; 100]; 101] = work_out_parts()
+
+fn work_out_parts() -> [[PartOfDoubling; 100]; 101] {
+  var parts: [[PartOfDoubling; 100]; 101] = [[second_at_limit; 100]; 101]
+  for exchange_rate in 1..=100 {
+    for rise in 1..exchange_rate {
+      scaled = (F64(rise) / F64(exchange_rate)).exp2() * F64(second_at_limit)
+      parts[exchange_rate][rise] = scaled.ceil().to_int(second_at_limit, 2 * second_at_limit)
+        else panic("a rise under the exchange rate less than doubles a dose")
+    }
+  }
+
+  parts
 }
 
 // From the limit up, a rise by the exchange rate halves the allowed time.
 pub proof fn exchange_rate_doubles_the_dose(criterion: Criterion, level: Level, louder: Level) {
   require level >= criterion.limit, louder == level + criterion.exchange_rate
-  claim if criterion.dose_per_second(level) returns dose {
-    if criterion.dose_per_second(louder) returns louder_dose { louder_dose == 2 * dose }
-  }
+  claim criterion.dose_per_second(louder) == 2 * criterion.dose_per_second(level)
 }
 
 pub fn Criterion.description(self) -> Text {
