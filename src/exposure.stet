@@ -1,0 +1,124 @@
+// Adds up the minutes of a shift, and decides whether the job is within the limit.
+import ./dose { Criterion, Dose, full_dose }
+import ./minutes { Minute }
+import ./names { Name }
+
+// Where the job was for one minute of its shift, and what that area's meter heard.
+pub data ShiftMinute { area: Name, heard: Minute }
+
+// The counts are of minutes. The dose includes the seconds that were heard in an unmeasured minute,
+// so with any that are unmeasured or overloaded, the real dose is at least this.
+pub data Tally { dose: Dose = 0, measured: Int = 0, unmeasured: Int = 0, overloaded: Int = 0 }
+
+pub data Source { area: Name, tally: Tally }
+
+pub type Verdict = within | over | unknown
+
+// The sources are the shift's areas, from the largest dose to the smallest.
+pub data Exposure { verdict: Verdict, total: Tally, sources: List<Source> }
+
+// ## What the claims mean
+
+spec fn is_fully_heard(minute: Minute) -> Bool {
+  every second in 0..60 { minute.levels[second] is not none }
+}
+
+spec fn dose_heard(minute: Minute, criterion: Criterion) -> Int {
+  minute.levels.sum(heard => if heard is some(level) {
+    criterion.dose_per_second(level)
+  } else {
+    0
+  })
+}
+
+spec fn dose_of(shift: [ShiftMinute], criterion: Criterion) -> Int {
+  shift.sum(minute => dose_heard(minute.heard, criterion))
+}
+
+spec fn dose_in(area: Name, shift: [ShiftMinute], criterion: Criterion) -> Int {
+  shift.sum(minute => if minute.area == area { dose_heard(minute.heard, criterion) } else { 0 })
+}
+
+// ## Assessing a shift
+
+pub fn assess(shift: [ShiftMinute], criterion: Criterion) -> Exposure {
+  // Nobody is told that they're safe on the strength of missing or clipped readings.
+  claim if result.verdict is :within {
+    every minute in shift { is_fully_heard(minute.heard) and not minute.heard.overloaded }
+  }
+
+  // A job is over the limit as soon as what was heard says so, and is within it once nothing could.
+  claim (result.verdict is :over) == (dose_of(shift, criterion) > full_dose)
+  claim if result.verdict is :unknown {
+    any minute in shift { not is_fully_heard(minute.heard) or minute.heard.overloaded }
+  }
+
+  claim result.total.measured == shift.count(minute => is_fully_heard(minute.heard))
+  claim result.total.measured + result.total.unmeasured == shift.size
+  claim result.total.overloaded == shift.count(minute => minute.heard.overloaded)
+  claim result.total.dose == dose_of(shift, criterion)
+
+  // The areas account for the whole dose, each has its own part, and the first has the largest.
+  claim result.sources.sum(source => source.tally.dose) == result.total.dose
+  claim every source in result.sources {
+    source.tally.dose == dose_in(source.area, shift, criterion)
+      and source.tally.dose <= result.sources[0].tally.dose
+  }
+
+  var total = Tally {}, by_area = Map<Name, Tally>()
+  for at, minute in shift {
+    invariant total.dose == dose_of(shift[..at], criterion)
+    invariant total.measured == shift[..at].count(each => is_fully_heard(each.heard))
+    invariant total.unmeasured == shift[..at].count(each => not is_fully_heard(each.heard))
+    invariant total.overloaded == shift[..at].count(each => each.heard.overloaded)
+    invariant by_area.values().sum(each => each.dose) == total.dose
+    invariant every area: Name {
+      (by_area.get(area)?.dose else 0) == dose_in(area, shift[..at], criterion)
+    }
+
+    tally = tally_minute(minute.heard, criterion)
+    total = total.plus(tally)
+    by_area[minute.area] = (by_area.get(minute.area) else Tally {}).plus(tally)
+  }
+
+  // The sort is stable, so areas with equal doses stay in the rota's order.
+  var sources = by_area.map((area, tally) => Source { area, tally })
+  sources.sort_by(source => -source.tally.dose)
+  Exposure { verdict: total.verdict(), total, sources }
+}
+
+fn tally_minute(minute: Minute, criterion: Criterion) -> Tally {
+  claim result.dose == dose_heard(minute, criterion)
+  claim result.measured == if is_fully_heard(minute) { 1 } else { 0 }
+  claim result.unmeasured == 1 - result.measured
+  claim result.overloaded == if minute.overloaded { 1 } else { 0 }
+
+  var dose: Dose = 0
+  for heard in minute.levels {
+    if heard is some(level) { dose += criterion.dose_per_second(level) }
+  }
+
+  measured = if minute.is_measured() { 1 } else { 0 }
+  Tally {
+    dose,
+    measured,
+    unmeasured: 1 - measured,
+    overloaded: if minute.overloaded { 1 } else { 0 },
+  }
+}
+
+fn Tally.plus(self, other: Tally) -> Tally {
+  Tally {
+    dose: @dose + other.dose,
+    measured: @measured + other.measured,
+    unmeasured: @unmeasured + other.unmeasured,
+    overloaded: @overloaded + other.overloaded,
+  }
+}
+
+// Whether the dose is the whole of it, and not just a lower bound.
+pub fn Tally.is_complete(self) -> Bool { @unmeasured == 0 and @overloaded == 0 }
+
+fn Tally.verdict(self) -> Verdict {
+  if @dose > full_dose { :over } else if @is_complete() { :within } else { :unknown }
+}
