@@ -5,6 +5,7 @@ pub table Rejection | explanation: Str {
   arguments         | "that command takes a different number of words"
   name              | "a name is 1 to 32 of a-z, 0-9, - and _"
   date              | "a date is written as 2027-01-31"
+  far               | "that shift would end after the year 9999"
   shift             | "a shift is times and areas in turn, as in 06:00 press 10:00 packing 14:00"
   long              | "a shift lasts 24 hours at most, so check the order of its times"
   limit             | "a limit is 60 to 120 dB and an exchange rate is 2 to 10 dB, to one decimal place"
