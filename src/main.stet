@@ -1,11 +1,13 @@
 // HYGIENISTS=name:token,… METERS=area:token,…
-// noisedose --listen HOST:PORT --meters HOST:PORT [--data DIR]
+// noisedose --listen HOST:PORT --meters HOST:PORT --zone NAME [--data DIR]
 //
 // Works out each job's daily noise dose. README.md describes the protocol.
 import cli
 import net
 import system
 import tasks
+import tzdata
+import zone { Zone }
 import server/config
 import server/listener
 import server/saved_state
@@ -18,6 +20,7 @@ import ./talk
 data Options is cli.Cli {
   listen: net.Address,  // where hygienists connect, by TCP
   meters: net.Address,  // where meters send readings, by UDP
+  zone: Text,           // the factory's time zone, such as Europe/London
   data: cli.File?,      // the folder for saved data (data by default)
 }
 
@@ -40,14 +43,14 @@ fn read_callers() -> Callers {
   callers
 }
 
-fn serve(options: Options, callers: Callers) {
+fn serve(options: Options, callers: Callers, clocks: Zone) {
   socket = net.listen_udp(options.meters.host, options.meters.port)
   has_listened = listener.serve(
     options.listen.host,
     options.listen.port,
     talk.options,
     port => Console.line("listening on {options.listen.line_with_port(port)}"),
-    connection => talk.handle_connection(edit connection, callers.hygienists),
+    connection => talk.handle_connection(edit connection, callers.hygienists, clocks),
     talk.send_goodbye,
     background: () => {
       meters.serve(socket, callers.meters)
@@ -66,8 +69,10 @@ fn main() {
   system.private_file_modes()  // so that this machine's other users can't read what it saves
   options = cli.read<Options>("noisedose")
   callers = read_callers()
+  clocks =
+    tzdata.load(options.zone) else fail config.exit_error(2, "--zone isn't a known time zone")
   data: Path = options.data?.path() else "data"
   with saved_state.Store = saved_state_disk.open_in(database, data) {
-    database.upkeep().run(() => serve(options, callers))
+    database.upkeep().run(() => serve(options, callers, clocks))
   }
 }

@@ -10,7 +10,7 @@ with scenarios
 
 const hygienist_token = "hygienist-0123456789"
 
-const arguments = "--listen 127.0.0.1:8090 --meters 127.0.0.1:8091"
+const arguments = "--listen 127.0.0.1:8090 --meters 127.0.0.1:8091 --zone Europe/Paris"
 const areas: List<Text> = ["press", "weld", "canteen"]
 
 // The scenario begins at noon on 2027-01-05, with the connection "ann" signed in. Each area's meter
@@ -42,6 +42,19 @@ fn sign_in(connection: Str) { expect send(connection, "AUTH {hygienist_token}") 
 // there wasn't one.
 fn send(connection: Str, request: Str) -> Text {
   write_bytes(connection, "{request}\n", 10s).bytes().utf8_lossy().trim_end()
+}
+
+// Sends a reading for each minute from a time in UTC. Paris is an hour ahead of that.
+fn hear(area: Str, from: Str, minutes: Int, level_and_status: Str) {
+  for minute in 0..minutes {
+    at = unix_time(from) + 60 * minute
+    expect send_reading(area, "{at} 60 {level_and_status}") == "OK {at} 60"
+  }
+}
+
+// Sends a request as ann, and returns the reply's lines without their padding.
+fn ask(request: Str) -> List<Text> {
+  send("ann", request).lines().map(line => line.words().list().join(" "))
 }
 
 // ## The limit
@@ -125,12 +138,120 @@ test "a datagram without a meter's token gets no reply, and the server carries o
   })
 }
 
+// ## Reports
+
+// Ten minutes past midnight in the weld shop, after five in the press shop and five in the canteen.
+fn set_up_fitter() {
+  expect ask("LIMIT 85 3") == ["OK"]
+  expect ask("ROTA fitter 2027-01-04 23:50 canteen 23:55 press 00:00 weld 00:10") == ["OK"]
+  hear("canteen", "04T22:50", 20, "85 ok")
+  hear("press", "04T22:50", 20, "103 ok")
+  hear("weld", "04T22:50", 20, "94 ok")
+}
+
+test "a job's report shows its dose and its sources, under the limit that's chosen now" {
+  with_server(() => {
+    set_up_fitter()
+    expect send("ann", "JOB fitter 2027-01-04") == """
+      2027-01-04, limit 85.0 dB for 8 hours, exchange rate 3.0 dB
+      rota 23:50 canteen 23:55 press 00:00 weld 00:10
+      verdict within
+      area     share   dose  8h_dB  measured  unmeasured  overloaded
+      press    79.0%  66.7%   83.2         5           0           0
+      weld     19.8%  16.7%   77.2        10           0           0
+      canteen   1.2%   1.1%   65.2         5           0           0
+      TOTAL           84.4%   84.3        20           0           0
+      OK
+      """
+
+    expect ask("LIMIT 82 3") == ["OK"]
+    expect ask("JOB fitter 2027-01-04").has("verdict over")
+    expect ask("JOB fitter 2027-01-04").has("TOTAL 168.8% 84.3 20 0 0")
+  })
+}
+
+test "an overload counts only against a job that was there, and a repeat doesn't clear it" {
+  with_server(() => {
+    set_up_fitter()
+    hear("press", "04T22:54", 1, "103 overload")
+    hear("press", "04T23:00", 1, "103 overload")
+    expect ask("JOB fitter 2027-01-04").has("verdict within")
+
+    hear("press", "04T22:59", 1, "103 overload")
+    hear("press", "04T22:59", 1, "60 ok")
+    expect ask("JOB fitter 2027-01-04").has("verdict unknown")
+    expect ask("JOB fitter 2027-01-04").has("TOTAL >=84.4% >=84.3 20 0 1")
+  })
+}
+
+test "a day is assessed by the rota that was in force on it" {
+  with_server(() => {
+    expect ask("JOB fitter 2027-01-04")[0].starts_with("ERR no_limit")
+    set_up_fitter()
+    expect ask("ROTA fitter 2027-01-06 06:00 yard 14:00") == ["OK"]
+    expect ask("ROTA fitter 2027-01-09 off") == ["OK"]
+
+    expect ask("JOB fitter 2027-01-04").has("verdict within")
+    expect ask("JOB fitter 2027-01-05").has("TOTAL >=0.0% - 0 20 0")
+    expect ask("JOB fitter 2027-01-06").has("yard - >=0.0% - 0 480 0")
+    for request in ["fitter 2027-01-03", "fitter 2027-01-09", "welder 2027-01-06"] {
+      expect ask("JOB {request}")[0].starts_with("ERR no_shift")
+    }
+  })
+}
+
+test "readings that reach one minute at the same time all count" {
+  with_server(() => {
+    expect ask("LIMIT 85 3") == ["OK"]
+    expect ask("ROTA fitter 2027-01-04 07:00 press 07:01") == ["OK"]
+    simulate(only: [], () => {
+      _ = tasks.map_index(3, i => {
+        udp_connect_to("sender-{i}", 8091)
+        span = "{unix_time("04T06:00") + 20 * i} 20"
+        expect send("sender-{i}", "{meter_token("press")} {span} 109 ok") == "OK {span}"
+      })
+    })
+
+    expect ask("JOB fitter 2027-01-04").has("TOTAL 53.4% 82.3 1 0 0")
+  })
+}
+
+// This runs many times, each with a crash, a power loss or a bad disk at a different point.
+test "whatever fails, a reading is saved whole or not at all, and a confirmed one is kept" {
+  with_server(() => {
+    expect ask("LIMIT 85 3") == ["OK"]
+    expect ask("ROTA fitter 2027-01-04 07:00 press 07:02") == ["OK"]
+    reading = "{unix_time("04T06:00") + 30} 60 109 ok"
+    reply = simulate(() => send_reading("press", reading))
+
+    sign_in("bo")
+    report = send("bo", "JOB fitter 2027-01-04")
+    was_saved = report.contains(">=53.4%")
+    was_dropped = report.contains(">=0.0%")
+    expect was_saved or (was_dropped and not reply.starts_with("OK"))
+
+    // The meter sends it again, and it counts once.
+    expect send_reading("press", reading).starts_with("OK")
+    power_loss()
+    start([])
+    sign_in("cy")
+    expect send("cy", "JOB fitter 2027-01-04").contains(">=53.4%")
+  })
+}
+
 // ## Starting and stopping
 
 test "it won't start with a badly named area, or a meter that has a hygienist's token" {
   scenarios.run(main, autostart: false, () => {
     meter = each("Press:{meter_token("press")}", "press:{hygienist_token}")
     expect run_command("HYGIENISTS=ann:{hygienist_token} METERS={meter} {arguments}").exit_code == 2
+  })
+}
+
+test "it won't start in an unknown time zone" {
+  scenarios.run(main, autostart: false, () => {
+    variables = "HYGIENISTS=ann:{hygienist_token} METERS=press:{meter_token("press")}"
+    expect run_command("{variables} {arguments.replace("Paris", "Nowhere")}").exit_code == 2
   })
 }
 

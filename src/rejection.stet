@@ -10,6 +10,7 @@ pub table Rejection | explanation: Str {
   long              | "a shift lasts 24 hours at most, so check the order of its times"
   limit             | "a limit is 60 to 120 dB and an exchange rate is 2 to 10 dB, to one decimal place"
   no_limit          | "choose a limit and an exchange rate first, as in LIMIT 85 3"
+  no_shift          | "that job has no shift that begins on that date"
   missing           | "that job has no such rota"
   full              | "there's no room for another job or rota"
 }

@@ -6,7 +6,7 @@ import ./dose { Criterion }
 import ./minutes { Minute, MinuteNumber, Reading }
 import ./names { Name }
 import ./rejection { Rejection }
-import ./rota { Rota }
+import ./rota { Rota, Shift }
 
 // These quotas bound the size of a reply.
 const max_jobs = 1_000
@@ -50,6 +50,12 @@ pub fn State.jobs(self) -> List<Name> {
 // A job's rotas and their first days, earliest first.
 pub fn State.rotas_of(self, job: Name) -> List<(Date, Rota)> {
   @rotas.all().under(job).map(row => (row.key().1, row.value()))
+}
+
+// The shift that a job begins on a date, unless it's off or has no rota yet.
+pub fn State.shift_on(self, job: Name, date: Date) -> Shift? {
+  latest = @rotas.all().under(job).through((job, date)).reversed().limit(1).values()
+  if latest.first() is some(:works(shift)) { shift } else { none }
 }
 
 pub fn State.set_rota(edit self, job: Name, from: Date, rota: Rota) fails Rejection {

@@ -3,12 +3,14 @@
 import error
 import net
 import tasks
+import zone { Zone }
 import server/auth_throttle
 import server/config
 import server/listener
 import server/rules
 import ./protocol { Request }
 import ./rejection { Rejection }
+import ./reports
 import ./state { database, State }
 
 const max_line_size = 4_096
@@ -19,12 +21,16 @@ pub const options: listener.Options = listener.Options {
   shutdown_timeout: 4s,
 }
 
-pub fn handle_connection(edit connection: listener.Connection, hygienists: config.Tokens) {
-  claim before serve_requests(_) { auth_throttle.verify_token_text returned :valid(_) }
+pub fn handle_connection(
+  edit connection: listener.Connection,
+  hygienists: config.Tokens,
+  clocks: Zone,
+) {
+  claim before serve_requests(_, _) { auth_throttle.verify_token_text returned :valid(_) }
 
   if not sign_in(edit connection, hygienists) { return connection.send(refusal(:token)) }
   connection.send("OK\n")
-  serve_requests(edit connection)
+  serve_requests(edit connection, clocks)
 }
 
 fn sign_in(edit connection: listener.Connection, hygienists: config.Tokens) -> Bool {
@@ -32,11 +38,11 @@ fn sign_in(edit connection: listener.Connection, hygienists: config.Tokens) -> B
   auth_throttle.verify_token_text(connection.socket, token, hygienists) is :valid(_)
 }
 
-fn serve_requests(edit connection: listener.Connection) {
+fn serve_requests(edit connection: listener.Connection, clocks: Zone) {
   loop {
     connection.mark_idle()  // A shutdown doesn't wait for a connection that is between requests.
     line = connection.read_line(max_line_size)
-    lines = respond(protocol.parse(line)) catch e {
+    lines = respond(protocol.parse(line), clocks) catch e {
       match e {
         // The client may be speaking another protocol, so its later lines mustn't run as commands.
         Rejection(:unknown) => return connection.send(refusal(:unknown))
@@ -66,7 +72,7 @@ pub fn send_goodbye(socket: net.Conn, reason: listener.EndReason) {
 fn refusal(reason: Rejection) -> Text { "ERR {reason.name}: {reason.explanation}\n" }
 
 // Returns the lines that come before OK.
-fn respond(request: Request) -> List<Text> {
+fn respond(request: Request, clocks: Zone) -> List<Text> {
   match request {
     :set_criterion(criterion) => save(state => { state.criterion = criterion })
     :show_criterion => [database.state().chosen_criterion().description()]
@@ -75,6 +81,7 @@ fn respond(request: Request) -> List<Text> {
     :list_jobs => database.state().jobs().map(job => "{job}")
     :list_rotas(job) =>
       database.state().rotas_of(job).map(((from, rota)) => "{from} {rota.words()}")
+    :report_job(job, date) => reports.day(date, clocks).job_report(job)
   }
 }
 

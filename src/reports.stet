@@ -1,0 +1,49 @@
+// Builds the reports. Each reads one version of the state, whatever arrives meanwhile.
+import time { Date }
+import zone { Zone }
+import server/store
+import ./calendar { Stay }
+import ./dose { Criterion }
+import ./exposure { Exposure, ShiftMinute }
+import ./layout
+import ./names { Name }
+import ./rejection { Rejection }
+import ./rota { Rota, Shift }
+import ./state { database, State }
+
+// The shifts that begin on one date, and all that's needed to assess them.
+pub type Day { date: Date, clocks: Zone, criterion: Criterion, state: Frozen<State> }
+
+pub fn day(date: Date, clocks: Zone) -> Day {
+  state = database.state()
+  Day { date, clocks, criterion: state.chosen_criterion(), state }
+}
+
+pub fn Day.job_report(self, job: Name) -> List<Text> {
+  shift = @state.shift_on(job, @date) else fail Rejection.no_shift
+  [@heading()] + @section("rota", shift, @assess(shift))
+}
+
+fn Day.heading(self) -> Text { "{@date}, {@criterion.description()}" }
+
+fn Day.section(self, title: Str, shift: Shift, assessed: Exposure) -> List<Text> {
+  ["{title} {Rota.works(shift).words()}"] + layout.breakdown(assessed, @criterion)
+}
+
+fn Day.assess(self, shift: Shift) -> Exposure {
+  stays = calendar.stays(shift, @date, @clocks)
+  minutes = store.read_state(copy @state, state => shift_minutes(state, stays))
+  exposure.assess(minutes, @criterion)
+}
+
+fn shift_minutes(state: State, stays: [Stay]) -> List<ShiftMinute> {
+  claim result.size == stays.sum(stay => stay.end - stay.first)
+
+  var minutes = List<ShiftMinute>()
+  for stay in stays {
+    heard_there = state.minutes_in(stay.area, stay.first, stay.end)
+    minutes.append(heard_there.map(heard => ShiftMinute { area: stay.area, heard }))
+  }
+
+  minutes
+}
