@@ -12,7 +12,8 @@ pub data Tally { dose: Dose = 0, measured: Int = 0, unmeasured: Int = 0, overloa
 
 pub data Source { area: Name, tally: Tally }
 
-pub type Verdict = within | over | unknown
+// In order of urgency.
+pub type Verdict = over | unknown | within
 
 // The sources are the shift's areas, from the largest dose to the smallest.
 pub data Exposure { verdict: Verdict, total: Tally, sources: List<Source> }
@@ -85,6 +86,11 @@ pub fn assess(shift: [ShiftMinute], criterion: Criterion) -> Exposure {
   var sources = by_area.map((area, tally) => Source { area, tally })
   sources.sort_by(source => -source.tally.dose)
   Exposure { verdict: total.verdict(), total, sources }
+}
+
+// The area that contributes most, unless nothing was heard at all.
+pub fn Exposure.main_source(self) -> Source? {
+  if @total.dose == 0 { none } else { @sources[0] }
 }
 
 fn tally_minute(minute: Minute, criterion: Criterion) -> Tally {

@@ -2,9 +2,27 @@
 import unicode
 import ./decibels
 import ./dose { Criterion, Dose, full_dose }
-import ./exposure { Exposure, Tally }
+import ./exposure { Exposure, Source, Tally, Verdict }
+import ./names { Name }
 
 const tally_headings: List<Text> = ["dose", "8h_dB", "measured", "unmeasured", "overloaded"]
+
+pub data JobRow { job: Name, verdict: Verdict, total: Tally, main_source: Source? }
+
+// A row for each job, with those that need attention first.
+pub fn summary(jobs: [JobRow], criterion: Criterion) -> List<Text> {
+  var rows: List<List<Text>> = [["job", "verdict", "main_source", "share"] + tally_headings]
+  for row in jobs.sorted_by(row => (Int(row.verdict), -row.total.dose)) {
+    source: List<Text> = match row.main_source {
+      some(main) => ["{main.area}", share_text(main.tally.dose, row.total.dose)]
+      none => ["-", "-"]
+    }
+
+    rows.push(["{row.job}", "{row.verdict.name}"] + source + tally_cells(row.total, criterion))
+  }
+
+  table_lines(rows, words: 3)
+}
 
 // A job's verdict, and then a row for each area and one for the total.
 pub fn breakdown(exposure: Exposure, criterion: Criterion) -> List<Text> {

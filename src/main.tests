@@ -170,6 +170,26 @@ test "a job's report shows its dose and its sources, under the limit that's chos
   })
 }
 
+test "a day's report has every job at work, with those over the limit first" {
+  with_server(() => {
+    set_up_fitter()
+    expect ask("ROTA setter 2027-01-04 23:50 press 00:20") == ["OK"]
+    expect ask("ROTA driver 2027-01-04 06:00 yard 14:00") == ["OK"]
+    expect ask("ROTA cook 2027-01-04 23:50 canteen 00:10") == ["OK"]
+    expect ask("ROTA welder 2027-01-04 off") == ["OK"]
+    expect ask("REPORT 2027-01-04") == [
+      "2027-01-04, limit 85.0 dB for 8 hours, exchange rate 3.0 dB",
+      "job verdict main_source share dose 8h_dB measured unmeasured overloaded",
+      "setter over press 100.0% >=266.7% >=89.2 20 10 0",
+      "driver unknown - - >=0.0% - 0 480 0",
+      "fitter within press 79.0% 84.4% 84.3 20 0 0",
+      "cook within canteen 100.0% 4.2% 71.2 20 0 0",
+      "OK",
+    ]
+    expect ask("REPORT 2027-01-03").size == 3
+  })
+}
+
 test "an overload counts only against a job that was there, and a repeat doesn't clear it" {
   with_server(() => {
     set_up_fitter()

@@ -13,6 +13,7 @@ pub type Request =
   | drop_rota(job: Name, from: Date)
   | list_jobs
   | list_rotas(job: Name)
+  | report_day(Date)
   | report_job(job: Name, date: Date)
 
 // Returns the token in a connection's first line.
@@ -32,8 +33,9 @@ pub fn parse(line: [u8]) -> Request fails Rejection {
     ["DROP", job, from] => :drop_rota(parse_name(job), parse_date(from))
     ["JOBS"] => :list_jobs
     ["ROTAS", job] => :list_rotas(parse_name(job))
+    ["REPORT", date] => :report_day(parse_date(date))
     ["JOB", job, date] => :report_job(parse_name(job), parse_date(date))
-    ["LIMIT" | "ROTA" | "DROP" | "JOBS" | "ROTAS" | "JOB", ..] => fail :arguments
+    ["LIMIT" | "ROTA" | "DROP" | "JOBS" | "ROTAS" | "REPORT" | "JOB", ..] => fail :arguments
     else => fail :unknown
   }
 }

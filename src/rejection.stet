@@ -12,5 +12,6 @@ pub table Rejection | explanation: Str {
   no_limit          | "choose a limit and an exchange rate first, as in LIMIT 85 3"
   no_shift          | "that job has no shift that begins on that date"
   missing           | "that job has no such rota"
+  stopping          | "the server is shutting down"
   full              | "there's no room for another job or rota"
 }

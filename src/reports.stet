@@ -1,11 +1,12 @@
 // Builds the reports. Each reads one version of the state, whatever arrives meanwhile.
+import tasks
 import time { Date }
 import zone { Zone }
 import server/store
 import ./calendar { Stay }
 import ./dose { Criterion }
 import ./exposure { Exposure, ShiftMinute }
-import ./layout
+import ./layout { JobRow }
 import ./names { Name }
 import ./rejection { Rejection }
 import ./rota { Rota, Shift }
@@ -17,6 +18,25 @@ pub type Day { date: Date, clocks: Zone, criterion: Criterion, state: Frozen<Sta
 pub fn day(date: Date, clocks: Zone) -> Day {
   state = database.state()
   Day { date, clocks, criterion: state.chosen_criterion(), state }
+}
+
+// Every job that has a shift.
+pub fn Day.summary(self) -> List<Text> {
+  var rows = List<JobRow>()
+  for job in @state.jobs() {
+    // Readings go on being saved during a long report.
+    if not tasks.yield_now() { fail Rejection.stopping }
+    shift = @state.shift_on(job, @date) else continue
+    assessed = @assess(shift)
+    rows.push(JobRow {
+      job,
+      verdict: assessed.verdict,
+      total: assessed.total,
+      main_source: assessed.main_source(),
+    })
+  }
+
+  [@heading()] + layout.summary(rows, @criterion)
 }
 
 pub fn Day.job_report(self, job: Name) -> List<Text> {

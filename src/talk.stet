@@ -81,6 +81,7 @@ fn respond(request: Request, clocks: Zone) -> List<Text> {
     :list_jobs => database.state().jobs().map(job => "{job}")
     :list_rotas(job) =>
       database.state().rotas_of(job).map(((from, rota)) => "{from} {rota.words()}")
+    :report_day(date) => reports.day(date, clocks).summary()
     :report_job(job, date) => reports.day(date, clocks).job_report(job)
   }
 }
