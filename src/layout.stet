@@ -37,6 +37,16 @@ pub fn breakdown(exposure: Exposure, criterion: Criterion) -> List<Text> {
   ["verdict {exposure.verdict.name}"] + table_lines(rows, words: 1)
 }
 
+// A move to an area with no readings lowers the dose that was heard, and mustn't pass for a gain.
+pub fn change(before: Tally, after: Tally) -> Text {
+  if not before.is_complete() or not after.is_complete() {
+    return "change unknown, since some minutes are unmeasured or overloaded"
+  }
+
+  difference = per_mille(after.dose) - per_mille(before.dose)
+  "change {if difference < 0 { "-" } else { "+" }}{percent_text(difference.abs())} of a full dose"
+}
+
 // The first columns hold words, and the rest hold numbers.
 fn table_lines(rows: [List<Text>], words: Size) -> List<Text> {
   alignments = List.filled_by(rows[0].size, column => {

@@ -259,6 +259,43 @@ test "whatever fails, a reading is saved whole or not at all, and a confirmed on
   })
 }
 
+// ## Proposals
+
+test "a proposed rota is assessed on the day's readings, and isn't saved" {
+  with_server(() => {
+    set_up_fitter()
+    report = ask("JOB fitter 2027-01-04")
+    expect ask("WHATIF fitter 2027-01-04 23:50 press 23:51 weld 00:10")
+      == report[..report.size - 1] + [
+        "proposed 23:50 press 23:51 weld 00:10",
+        "verdict within",
+        "area share dose 8h_dB measured unmeasured overloaded",
+        "weld 70.4% 31.7% 80.0 19 0 0",
+        "press 29.6% 13.4% 76.3 1 0 0",
+        "TOTAL 45.0% 81.5 20 0 0",
+        "change -39.4% of a full dose",
+        "OK",
+      ]
+
+    louder = ask("WHATIF fitter 2027-01-04 23:50 press 00:10")
+    expect louder.has("verdict over") and louder.has("change +182.3% of a full dose")
+    expect ask("JOB fitter 2027-01-04") == report
+  })
+}
+
+test "a move to or from an unmeasured area has no known effect" {
+  with_server(() => {
+    set_up_fitter()
+    no_answer = "change unknown, since some minutes are unmeasured or overloaded"
+    to_yard = ask("WHATIF fitter 2027-01-04 23:50 yard 00:10")
+    expect to_yard.has("verdict unknown") and to_yard.has(no_answer)
+
+    expect ask("ROTA driver 2027-01-04 23:50 yard 00:10") == ["OK"]
+    expect ask("WHATIF driver 2027-01-04 23:50 weld 00:10").has(no_answer)
+    expect ask("WHATIF nobody 2027-01-04 23:50 weld 00:10")[0].starts_with("ERR no_shift")
+  })
+}
+
 // ## Starting and stopping
 
 test "it won't start with a badly named area, or a meter that has a hygienist's token" {

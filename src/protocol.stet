@@ -4,7 +4,7 @@ import ./decibels
 import ./dose { Criterion, ExchangeRate, Limit }
 import ./names { Name }
 import ./rejection { Rejection }
-import ./rota { Rota }
+import ./rota { Rota, Shift }
 
 pub type Request =
   | set_criterion(Criterion)
@@ -15,6 +15,7 @@ pub type Request =
   | list_rotas(job: Name)
   | report_day(Date)
   | report_job(job: Name, date: Date)
+  | what_if(job: Name, date: Date, proposed: Shift)
 
 // Returns the token in a connection's first line.
 pub fn parse_sign_in(line: [u8]) -> Text? {
@@ -35,7 +36,10 @@ pub fn parse(line: [u8]) -> Request fails Rejection {
     ["ROTAS", job] => :list_rotas(parse_name(job))
     ["REPORT", date] => :report_day(parse_date(date))
     ["JOB", job, date] => :report_job(parse_name(job), parse_date(date))
-    ["LIMIT" | "ROTA" | "DROP" | "JOBS" | "ROTAS" | "REPORT" | "JOB", ..] => fail :arguments
+    ["WHATIF", job, date, ..] =>
+      :what_if(parse_name(job), parse_date(date), rota.parse_shift(words[3..]))
+    ["LIMIT" | "ROTA" | "DROP" | "JOBS" | "ROTAS" | "REPORT" | "JOB" | "WHATIF", ..] =>
+      fail :arguments
     else => fail :unknown
   }
 }

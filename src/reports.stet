@@ -2,6 +2,7 @@
 import tasks
 import time { Date }
 import zone { Zone }
+import server/saved_state
 import server/store
 import ./calendar { Stay }
 import ./dose { Criterion }
@@ -42,6 +43,19 @@ pub fn Day.summary(self) -> List<Text> {
 pub fn Day.job_report(self, job: Name) -> List<Text> {
   shift = @state.shift_on(job, @date) else fail Rejection.no_shift
   [@heading()] + @section("rota", shift, @assess(shift))
+}
+
+// Compares a job's shift with a proposed one, on the same readings.
+pub fn Day.what_if(self, job: Name, proposed: Shift) -> List<Text> {
+  claim saved_state.Database.change never called
+
+  current = @state.shift_on(job, @date) else fail Rejection.no_shift
+  before = @assess(current)
+  after = @assess(proposed)
+  [@heading()]
+    + @section("rota", current, before)
+    + @section("proposed", proposed, after)
+    + [layout.change(before.total, after.total)]
 }
 
 fn Day.heading(self) -> Text { "{@date}, {@criterion.description()}" }

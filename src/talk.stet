@@ -83,6 +83,7 @@ fn respond(request: Request, clocks: Zone) -> List<Text> {
       database.state().rotas_of(job).map(((from, rota)) => "{from} {rota.words()}")
     :report_day(date) => reports.day(date, clocks).summary()
     :report_job(job, date) => reports.day(date, clocks).job_report(job)
+    :what_if(job, date, proposed) => reports.day(date, clocks).what_if(job, proposed)
   }
 }
 
