@@ -19,3 +19,26 @@
    overload.
 6. What the server has confirmed is never lost, and trying out a rota changes nothing.
 7. Only a hygienist can see or change rotas and the limit, and only an area's meter can speak for it.
+
+## Other rules
+- Where readings cover the same second, the louder counts. If METERS gives an area two tokens, as
+  while one is being replaced, they count as one meter.
+- An overload marks every minute that its reading touches. Such a minute still counts as measured if
+  all its seconds were heard, and its levels still add to the dose.
+- The seconds that were heard in an unmeasured minute add to the dose.
+- A rota may name an area that has no meter. Its minutes are unmeasured, as are those still to come.
+- There's no default limit, so reports are refused until one is chosen. A new limit or exchange rate
+  applies to every day's report, past ones included, and so does a new `--zone`.
+- A rota applies on every day of the week, until the job's next one. A job that's off, or has no rota
+  yet, is left out of REPORT, and JOB and WHATIF refuse it.
+- Each time in a shift is the next one that the clock shows, so `06:00 press 06:00` lasts 24 hours.
+  A shift can't be longer than that by the clock.
+- When the clocks change, a shift has the minutes that really passed. A skipped time means the moment
+  of the jump. A repeated time means its first showing, except at the end of a shift.
+- Time zones' rules are built in, so a change in the law needs a new build.
+- Areas with equal doses are listed in the rota's order.
+- WHATIF gives a figure for the change only if both shifts are fully measured with no overload. It's
+  the difference between the two doses as they're shown.
+- Readings are kept for good, and an old one is accepted at any time.
+- There may be 1,000 jobs with 4,000 rotas each. A line may have 4,096 bytes, and a datagram 512. A
+  connection is closed after 15 idle minutes.

@@ -1,2 +1,106 @@
 # Factory noise dose collector
-A server that works out each job's daily noise dose from sound level meters and a rota.
+A server that works out each job's daily noise dose. Meters send sound levels by UDP, and a hygienist connects by TCP to set the limit and the rotas, read reports and try out changes.
+
+## Try it
+Build it with `stet build`, and start it. Each meter has a token, which names its area. Use random tokens of 16 bytes or more.
+
+```sh
+HYGIENISTS=ann:change-me-hygienist METERS=press:change-me-press-meter,packing:change-me-packing-meter \
+  tmp/main --listen 127.0.0.1:9000 --meters 127.0.0.1:9001 --zone Europe/London --data data
+```
+
+In another terminal, have bash play two meters for a shift, and then the hygienist:
+
+```bash
+six_am=1704693600  # on 2024-01-08
+for ((at = six_am; at < six_am + 8 * 3600; at += 60)); do
+  echo "change-me-press-meter $at 60 91 ok" > /dev/udp/127.0.0.1/9001
+  echo "change-me-packing-meter $at 60 79 ok" > /dev/udp/127.0.0.1/9001
+  sleep 0.01
+done
+
+exec 3<> /dev/tcp/127.0.0.1/9000
+cat >&3 << END
+AUTH change-me-hygienist
+LIMIT 85 3
+ROTA setter 2024-01-08 06:00 press 10:00 packing 14:00
+ROTA driver 2024-01-08 06:00 packing 13:00 yard 14:00
+REPORT 2024-01-08
+WHATIF setter 2024-01-08 06:00 press 07:00 packing 14:00
+END
+timeout 1 cat <&3
+```
+
+After an OK for each of the first four lines, that prints:
+
+```
+2024-01-08, limit 85.0 dB for 8 hours, exchange rate 3.0 dB
+job     verdict  main_source   share     dose   8h_dB  measured  unmeasured  overloaded
+setter  over     press         94.1%   212.5%    88.3       480           0           0
+driver  unknown  packing      100.0%  >=21.9%  >=78.4       420          60           0
+OK
+2024-01-08, limit 85.0 dB for 8 hours, exchange rate 3.0 dB
+rota 06:00 press 10:00 packing 14:00
+verdict over
+area     share    dose  8h_dB  measured  unmeasured  overloaded
+press    94.1%  200.0%   88.0       240           0           0
+packing   5.9%   12.5%   76.0       240           0           0
+TOTAL           212.5%   88.3       480           0           0
+proposed 06:00 press 07:00 packing 14:00
+verdict within
+area     share   dose  8h_dB  measured  unmeasured  overloaded
+press    69.6%  50.0%   82.0        60           0           0
+packing  30.4%  21.9%   78.4       420           0           0
+TOTAL           71.9%   83.6       480           0           0
+change -140.6% of a full dose
+OK
+```
+
+## Reading a report
+A second at a level uses up `2 ^ ((level - limit) / exchange rate)` seconds of the eight hours that are allowed at the limit. `dose` is the total, rounded up, and `8h_dB` is the steady level that would give it in eight hours. `share` is an area's part of the dose.
+
+The last three columns count minutes. A minute is measured only if readings cover all its 60 seconds. With any unmeasured or overloaded minute, a dose is only a lower bound, and is marked `>=`.
+
+| Verdict | Meaning |
+|-|-|
+| `over` | What was heard is more than 100%. |
+| `within` | It's 100% or less, every minute was measured, and none was overloaded. |
+| `unknown` | It's 100% or less, but some minute was unmeasured or overloaded. |
+
+## Meters
+A datagram is one reading, `TOKEN START SECONDS LEVEL STATUS`. START is in Unix seconds, SECONDS is 1 to 60, LEVEL is 0 to 200 dB with one decimal place at most, and STATUS is `ok` or `overload`. The level is taken as steady for those seconds, so where noise varies, send one each second.
+
+The reply is `OK START SECONDS` once the reading is on disk. Send it again if there's no reply, or if that's `ERR down START SECONDS`. Readings may come late, twice or in any order. `ERR future START SECONDS` means that it ends over a minute ahead of the server's clock, and `ERR bad` that it's malformed. A wrong token gets no reply.
+
+## Commands
+A request is one line. Its reply is any number of lines and then `OK`, or else `ERR name: explanation`. A wrong token or an unknown command closes the connection.
+
+| Command | What it does |
+|-|-|
+| `AUTH token` | Signs in. It has to come first. |
+| `LIMIT 85 3` | Sets the level that's allowed for eight hours (60 to 120 dB) and the exchange rate (2 to 10 dB). `LIMIT` alone shows them. |
+| `ROTA job date shift` | Sets the job's shift for every day from that date until its next rota. The shift may be `off`. |
+| `DROP job date` | Removes the rota that begins on that date. |
+| `JOBS`, `ROTAS job` | List the jobs, or one job's rotas. |
+| `REPORT date` | Shows each job's verdict, dose and main source, with the most urgent first. |
+| `JOB job date` | Shows one job's dose, area by area. |
+| `WHATIF job date shift` | Compares the job's shift with a proposed one on that day's readings, and saves nothing. |
+
+A shift is local times and areas in turn, as in `22:00 press 02:00 packing 06:00`, and belongs to the date on which it begins. A name is 1 to 32 of a-z, 0-9, `-` and `_`. Nothing is encrypted, so keep both ports on a network that you trust.
+
+## What's proved
+Of a shift's minutes, given what was heard in each:
+- The verdict is `within` only if every second was heard and no minute was overloaded. It's `over` exactly when the dose is above 100%, and `unknown` only if there was a gap or an overload.
+- Each minute is counted once, as measured or unmeasured, and the dose is the sum of its seconds' doses.
+- Each area gets the dose of its own minutes, the areas add up to the total, and the first has the most.
+
+And elsewhere:
+- Eight hours at the limit is exactly 100%. From the limit up, a rise by the exchange rate doubles a second's dose. Rounding never takes a dose that's over 100% down to 100.0%.
+- A shift's stays follow each other with no gap or overlap, and as many minutes are fetched as they last.
+- Adding a reading to a minute sets just the seconds that it covers, and never lowers a level or clears an overload. Repeats and order make no difference.
+- A reading is saved only under the area that its token names, commands are served only after a token was accepted, and comparing rotas makes no change to the store.
+
+## What's only tested
+- The formula's other values, which are compared with floating point at every level and exchange rate, for three limits.
+- Parsing, choosing a day's rota, turning local times into minutes, saving and fetching the right minutes, and laying out reports. test/full_size.py compares a report of 1,000 jobs from the built server with a plain model.
+- That confirmed readings survive crashes, power failures and a bad disk, and that the limit and rotas survive a power failure.
