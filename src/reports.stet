@@ -66,7 +66,11 @@ fn Day.section(self, title: Str, shift: Shift, assessed: Exposure) -> List<Text>
 
 fn Day.assess(self, shift: Shift) -> Exposure {
   stays = calendar.stays(shift, @date, @clocks)
-  minutes = store.read_state(copy @state, state => shift_minutes(state, stays))
+  minutes = store.read_state(copy @state, state => shift_minutes(state, stays)) catch e {
+    if tasks.is_canceled() { fail Rejection.stopping }
+    fail e
+  }
+
   exposure.assess(minutes, @criterion)
 }
 
