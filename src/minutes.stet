@@ -27,21 +27,29 @@ spec fn covers(reading: Reading, number: Int, second: Int) -> Bool {
   reading.start <= number * 60 + second < reading.start + reading.seconds
 }
 
+// Whether some second of the reading is in that minute.
+pub spec fn Reading.touches(self, number: Int) -> Bool {
+  @start < (number + 1) * 60 and number * 60 < @start + @seconds
+}
+
+// Whether `after` is `before` with the reading's seconds and its overload, and nothing else.
+pub spec fn Reading.is_merged(self, number: Int, before: Minute, after: Minute) -> Bool {
+  after.overloaded == (before.overloaded or @overloaded) and every second in 0..60 {
+    after.levels[second]
+      == if covers(self, number, second) {
+        max(before.levels[second] else 0, @level)
+      } else {
+        before.levels[second]
+      }
+  }
+}
+
 // Returns the minute with the part of the reading that falls in it. Where two readings cover the
 // same second, the louder one counts.
 pub fn Minute.with_reading(self, number: MinuteNumber, reading: Reading) -> Minute {
   require reading.first_minute() <= number <= reading.last_minute()
 
-  claim every second in 0..60 {
-    result.levels[second]
-      == if covers(reading, number, second) {
-        max(@levels[second] else 0, reading.level)
-      } else {
-        @levels[second]
-      }
-  }
-
-  claim result.overloaded == (@overloaded or reading.overloaded)
+  claim reading.is_merged(number, self, result)
 
   // Nothing that was heard gets quieter, or goes missing.
   claim every second in 0..60 {

@@ -72,7 +72,23 @@ pub fn State.drop_rota(edit self, job: Name, from: Date) fails Rejection {
 
 // ## Readings
 
+// What's saved of one minute in one area.
+pub spec fn State.saved(self, area: Name, number: MinuteNumber) -> Minute {
+  @heard.row((area, number)) else Minute {}
+}
+
 pub fn State.record(edit self, area: Name, reading: Reading) {
+  // The reading reaches every minute that it touches, in its own area, and no other.
+  claim every place: Name, number: MinuteNumber {
+    if place == area and reading.touches(number) {
+      reading.is_merged(number, (old self).saved(place, number), @saved(place, number))
+    } else {
+      @saved(place, number) == (old self).saved(place, number)
+    }
+  }
+
+  claim identical(self, State { ..old self, heard: @heard })
+
   for number in reading.first_minute()..=reading.last_minute() {
     before = @heard.get((area, number)) else Minute {}
     @heard.put((area, number), before.with_reading(number, reading))
@@ -83,9 +99,14 @@ pub fn State.record(edit self, area: Name, reading: Reading) {
 pub fn State.minutes_in(self, area: Name, first: MinuteNumber, end: MinuteNumber) -> List<Minute> {
   require first <= end
   claim result.size == end - first
+  claim every number in first..end { result[number - first] == @saved(area, number) }
 
   var found = List.filled(end - first, Minute {})
   for row in @heard.all().from((area, first)).before((area, end)) {
+    invariant every number in first..end {
+      _rest.rows_left().has((area, number)) or found[number - first] == @saved(area, number)
+    }
+
     found[row.key().1 - first] = row.value()
   }
 
