@@ -23,6 +23,17 @@ pub fn Reading.last_minute(self) -> MinuteNumber { (@start + @seconds - 1) / 60 
 // One missing second could have held the day's loudest sound.
 pub fn Minute.is_measured(self) -> Bool { @levels.all(level => level is not none) }
 
+// Whether this has every second of `earlier`, at least as loud, and its overload.
+pub fn Minute.keeps(self, earlier: Minute) -> Bool {
+  (@overloaded or not earlier.overloaded) and every second in 0..60 {
+    match (earlier.levels[second], @levels[second]) {
+      (none, _) => true
+      (some(_), none) => false
+      (some(was), some(level)) => level >= was
+    }
+  }
+}
+
 spec fn covers(reading: Reading, number: Int, second: Int) -> Bool {
   reading.start <= number * 60 + second < reading.start + reading.seconds
 }

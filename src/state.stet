@@ -27,7 +27,14 @@ pub type State {
 pub State is store.Tables
 
 pub State is saved_state.Stored {
-  fn rules(_before: State, _after: State, edit _tx: saved_state.Tx) {}
+  fn rules(before: State, after: State, edit tx: saved_state.Tx) {
+    nothing_is_lost = after.heard.all_changes(before.heard, (_, earlier, later) => {
+      (later else Minute {}).keeps(earlier else Minute {})
+    })
+
+    kept_readings = tx.keeps_rule("no saved level is lowered, or overload cleared", nothing_is_lost)
+    proved require kept_readings
+  }
 }
 
 pub const database = saved_state.Database<State>.new()

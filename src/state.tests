@@ -1,3 +1,5 @@
+import ./decibels { Level }
+
 const monday = Date { year: 2027, month: 1, day: 4 }
 
 fn day(offset: Int) -> Date { monday.plus_days(offset) else panic("it's near 2027") }
@@ -46,4 +48,36 @@ test "a minute is measured only once every second is covered" {
   state.record("press", Reading { ..reading, start: 59, seconds: 1, overloaded: true })
   expect state.minutes_in("press", 0, 2).map(minute => minute.is_measured()) == [true, false]
   expect state.minutes_in("press", 0, 2).map(minute => minute.overloaded) == [true, false]
+}
+
+// ## The rule on saved readings
+
+// Whether the store would accept an edit to a state in which press has one overloaded second.
+fn is_allowed(make_edit: fn(edit State)) -> Bool {
+  var before = State {}
+  before.record("press", Reading { start: 59, seconds: 1, level: 900, overloaded: true })
+  var after = copy before, tx = saved_state.fake_tx("", Moment.epoch())
+  make_edit(edit after)
+  saved_state.run_rules(before, after, edit tx)
+  tx.broken_rule is none
+}
+
+fn overwrite(edit state: State, last_second: Level?, overloaded: Bool) {
+  var minute = Minute { overloaded }
+  minute.levels[59] = last_second
+  state.heard.put(("press", 0), minute)
+}
+
+// The server never makes these changes, so nothing else would notice if the rule were weakened.
+test "the store refuses to lower a level, lose a second or clear an overload" {
+  expect not is_allowed(state => overwrite(edit state, 899, overloaded: true))
+  expect not is_allowed(state => overwrite(edit state, none, overloaded: true))
+  expect not is_allowed(state => overwrite(edit state, 901, overloaded: false))
+  expect not is_allowed(state => state.heard.remove(("press", 0)))
+  expect not is_allowed(state => state.heard.clear())
+}
+
+test "the store accepts any reading" (reading: Reading) {
+  expect is_allowed(state => state.record("press", reading))
+  expect is_allowed(state => state.record("press", Reading { ..reading, start: 59 }))
 }
