@@ -9,8 +9,8 @@
   loud one had failed. So an area is what one meter hears, and a large hall is several areas.
 
 ## Rules that must always hold
-1. A job is never called within the limit if a minute of its shift went unmeasured, or if a meter
-   was overloaded while the job was there.
+1. A job is never called within the limit if a minute of its shift went unmeasured, if a meter was
+   overloaded while the job was there, or if nothing was measured at all.
 2. Every minute of a shift is counted once, as measured or as unmeasured.
 3. A dose is the sum of what each second adds under my limit and exchange rate. Decibels are never
    averaged, and a dose over 100% is always called over the limit.
@@ -35,6 +35,8 @@
   A shift can't be longer than that by the clock.
 - When the clocks change, a shift has the minutes that really passed. A skipped time means the moment
   of the jump. A repeated time means its first showing, except at the end of a shift.
+- A shift that the clocks skip altogether has no minutes. Its verdict is `unknown`, and WHATIF gives
+  no figure for a change to or from it.
 - Time zones' rules are built in, so a change in the law needs a new build.
 - Areas with equal doses are listed in the rota's order.
 - WHATIF gives a figure for the change only if both shifts are fully measured with no overload. It's

@@ -65,7 +65,7 @@ The last three columns count minutes. A minute is measured only if readings cove
 |-|-|
 | `over` | What was heard is more than 100%. |
 | `within` | It's 100% or less, every minute was measured, and none was overloaded. |
-| `unknown` | It's 100% or less, but some minute was unmeasured or overloaded. |
+| `unknown` | It's 100% or less, but some minute was unmeasured or overloaded, or the clocks skipped the whole shift. |
 
 ## Meters
 A datagram is one reading, `TOKEN START SECONDS LEVEL STATUS`. START is in Unix seconds, SECONDS is 1 to 60, LEVEL is 0 to 200 dB with one decimal place at most, and STATUS is `ok` or `overload`. The level is taken as steady for those seconds, so where noise varies, send one each second.

@@ -45,13 +45,15 @@ spec fn dose_in(area: Name, shift: [ShiftMinute], criterion: Criterion) -> Int {
 pub fn assess(shift: [ShiftMinute], criterion: Criterion) -> Exposure {
   // Nobody is told that they're safe on the strength of missing or clipped readings.
   claim if result.verdict is :within {
-    every minute in shift { is_fully_heard(minute.heard) and not minute.heard.overloaded }
+    not shift.is_empty()
+      and every minute in shift { is_fully_heard(minute.heard) and not minute.heard.overloaded }
   }
 
   // A job is over the limit as soon as what was heard says so, and is within it once nothing could.
   claim (result.verdict is :over) == (dose_of(shift, criterion) > full_dose)
   claim if result.verdict is :unknown {
-    any minute in shift { not is_fully_heard(minute.heard) or minute.heard.overloaded }
+    shift.is_empty()
+      or any minute in shift { not is_fully_heard(minute.heard) or minute.heard.overloaded }
   }
 
   claim result.total.measured == shift.count(minute => is_fully_heard(minute.heard))
@@ -122,8 +124,11 @@ fn Tally.plus(self, other: Tally) -> Tally {
   }
 }
 
-// Whether the dose is the whole of it, and not just a lower bound.
-pub fn Tally.is_complete(self) -> Bool { @unmeasured == 0 and @overloaded == 0 }
+// Whether the dose is the whole of it, and not just a lower bound. A shift that the clocks skipped
+// has no minutes, and says nothing about the time that was worked in its place.
+pub fn Tally.is_complete(self) -> Bool { @measured > 0 and @unmeasured == 0 and @overloaded == 0 }
+
+pub fn Tally.has_no_minutes(self) -> Bool { @measured == 0 and @unmeasured == 0 }
 
 fn Tally.verdict(self) -> Verdict {
   if @dose > full_dose { :over } else if @is_complete() { :within } else { :unknown }

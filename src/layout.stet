@@ -39,6 +39,10 @@ pub fn breakdown(exposure: Exposure, criterion: Criterion) -> List<Text> {
 
 // A move to an area with no readings lowers the dose that was heard, and mustn't pass for a gain.
 pub fn change(before: Tally, after: Tally) -> Text {
+  if before.has_no_minutes() or after.has_no_minutes() {
+    return "change unknown, since the clocks skip a whole shift"
+  }
+
   if not before.is_complete() or not after.is_complete() {
     return "change unknown, since some minutes are unmeasured or overloaded"
   }

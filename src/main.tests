@@ -220,6 +220,18 @@ test "a day is assessed by the rota that was in force on it" {
   })
 }
 
+test "a shift that the clocks skip isn't called within the limit, or a gain" {
+  with_server(() => {
+    // Paris goes from 02:00 to 03:00 on that night.
+    expect ask("LIMIT 85 3") == ["OK"]
+    expect ask("ROTA stoker 2026-03-29 02:10 press 02:40") == ["OK"]
+    expect ask("REPORT 2026-03-29").has("stoker unknown - - >=0.0% - 0 0 0")
+    expect ask("JOB stoker 2026-03-29").has("verdict unknown")
+    expect ask("WHATIF stoker 2026-03-29 02:00 weld 03:00")
+      .has("change unknown, since the clocks skip a whole shift")
+  })
+}
+
 test "readings that reach one minute at the same time all count" {
   with_server(() => {
     expect ask("LIMIT 85 3") == ["OK"]
