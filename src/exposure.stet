@@ -40,6 +40,15 @@ spec fn dose_in(area: Name, shift: [ShiftMinute], criterion: Criterion) -> Int {
   shift.sum(minute => if minute.area == area { dose_heard(minute.heard, criterion) } else { 0 })
 }
 
+// Whether a tally has the dose and the counts of just that area's minutes.
+spec fn is_tally_of(area: Name, tally: Tally, shift: [ShiftMinute], criterion: Criterion) -> Bool {
+  tally.dose == dose_in(area, shift, criterion)
+    and tally.measured == shift.count(each => each.area == area and is_fully_heard(each.heard))
+    and tally.unmeasured
+      == shift.count(each => each.area == area and not is_fully_heard(each.heard))
+    and tally.overloaded == shift.count(each => each.area == area and each.heard.overloaded)
+}
+
 // ## Assessing a shift
 
 pub fn assess(shift: [ShiftMinute], criterion: Criterion) -> Exposure {
@@ -64,8 +73,27 @@ pub fn assess(shift: [ShiftMinute], criterion: Criterion) -> Exposure {
   // The areas account for the whole dose, each has its own part, and the first has the largest.
   claim result.sources.sum(source => source.tally.dose) == result.total.dose
   claim every source in result.sources {
-    source.tally.dose == dose_in(source.area, shift, criterion)
+    is_tally_of(source.area, source.tally, shift, criterion)
       and source.tally.dose <= result.sources[0].tally.dose
+  }
+
+  // Each area of the shift is listed once, even if nothing was heard there, and no other is.
+  claim every minute in shift {
+    any source in result.sources { source.area == minute.area }
+  }
+
+  claim every source in result.sources { source.tally.measured + source.tally.unmeasured > 0 }
+  claim every j, later in result.sources {
+    every earlier in result.sources[..j] {
+      earlier.area != later.area and earlier.tally.dose >= later.tally.dose
+    }
+  }
+
+  // The main source is an area that no other exceeds, and there's one if there's any dose.
+  claim (result.main_source() is none) == (dose_of(shift, criterion) == 0)
+  claim if result.main_source() is some(main) {
+    is_tally_of(main.area, main.tally, shift, criterion)
+      and every minute in shift { dose_in(minute.area, shift, criterion) <= main.tally.dose }
   }
 
   var total = Tally {}, by_area = Map<Name, Tally>()
@@ -76,8 +104,11 @@ pub fn assess(shift: [ShiftMinute], criterion: Criterion) -> Exposure {
     invariant total.overloaded == shift[..at].count(each => each.heard.overloaded)
     invariant by_area.values().sum(each => each.dose) == total.dose
     invariant every area: Name {
-      (by_area.get(area)?.dose else 0) == dose_in(area, shift[..at], criterion)
+      is_tally_of(area, by_area.get(area) else Tally {}, shift[..at], criterion)
     }
+
+    invariant every each in shift[..at] { by_area.has(each.area) }
+    invariant every _, each in by_area { each.measured + each.unmeasured > 0 }
 
     tally = tally_minute(minute.heard, criterion)
     total = total.plus(tally)

@@ -49,6 +49,14 @@ test "two visits to an area make one source, and a tie keeps the rota's order" {
     == [("weld", 20), ("press", 10)]
 }
 
+test "an area where nothing was heard is listed, and is never the main source" {
+  silent = stay("yard", 470, none)
+  exposure = assess(silent + stay("office", 10, 0), niosh)
+  expect exposure.sources[1] == Source { area: "yard", tally: Tally { unmeasured: 470 } }
+  expect exposure.main_source()?.area == "office"
+  expect assess(silent, niosh).main_source() is none
+}
+
 test "the longest shift at the loudest level fits in a dose" {
   exposure = assess(stay("press", 48 * 60, 2_000), Criterion { limit: 600, exchange_rate: 20 })
   expect exposure.total.dose == (6 * full_dose) << 70
