@@ -62,3 +62,34 @@ test "around a change of the clocks, a shift has every minute whose clock time i
 
   expect worked.all(minute => placed[0].first <= minute < placed[3].end)
 }
+
+// The proofs say nothing of skipped times.
+test "in every zone, a time that the clocks skip means the moment of the jump" {
+  var jumps = 0
+  for name in tzdata.names() {
+    clocks = zone_named(name)
+    var since = Date { year: 2000, month: 1, day: 1 }.start_of_day()
+    while clocks.next_change(since) is some(jump) and time.date(jump).year < 2040 {
+      skipped = (clocks.offset_at(jump).seconds - clocks.offset_at(since).seconds) / 60
+      since = jump
+      if skipped <= 0 { continue }
+
+      // It begins a minute before the jump, moves on during it, and ends a minute after it.
+      begins = clocks.to_local(jump - 1m)
+      shift = Shift {
+        start: begins.time.hour * 60 + begins.time.minute,
+        stints: [
+          Stint { area: "press", minutes: 1 + skipped / 2 },
+          Stint { area: "weld", minutes: skipped - skipped / 2 + 1 },
+        ],
+      }
+
+      at = jump.seconds() / 60
+      expect stays(shift, begins.date, clocks).map(stay => (stay.first, stay.end))
+        == [(at - 1, at), (at, at + 1)]
+      jumps += 1
+    }
+  }
+
+  expect jumps > 5_000
+}

@@ -14,11 +14,16 @@ pub data Stint { area: Name, minutes: Int } where 1 <= minutes <= minutes_per_da
 // A stint has no start of its own, so a shift can't have a gap or an overlap.
 pub data Shift { start: ClockTime, stints: List<Stint> } where not stints.is_empty()
 
+// In minutes, by the clock.
+pub spec fn Shift.length(self) -> Int { @stints.sum(stint => stint.minutes) }
+
 pub type Rota = off | works(Shift)
 
 // Reads times and areas in turn, as in "22:00 press 02:00 packing 06:00". Each time means the next
 // one that the clock shows after the time before it.
 pub fn parse_shift(words: [Str]) -> Shift fails Rejection {
+  claim if succeeds { result.length() <= minutes_per_day }
+
   if words.size < 3 or words.size % 2 == 0 { fail :shift }
   start = parse_time(words[0]) else fail :shift
   var stints = List<Stint>(), from = start
