@@ -20,11 +20,11 @@ pub data Exposure { verdict: Verdict, total: Tally, sources: List<Source> }
 
 // ## What the claims mean
 
-spec fn is_fully_heard(minute: Minute) -> Bool {
+pub spec fn is_fully_heard(minute: Minute) -> Bool {
   every second in 0..60 { minute.levels[second] is not none }
 }
 
-spec fn dose_heard(minute: Minute, criterion: Criterion) -> Int {
+pub spec fn dose_heard(minute: Minute, criterion: Criterion) -> Int {
   minute.levels.sum(heard => if heard is some(level) {
     criterion.dose_per_second(level)
   } else {
@@ -32,7 +32,7 @@ spec fn dose_heard(minute: Minute, criterion: Criterion) -> Int {
   })
 }
 
-spec fn dose_of(shift: [ShiftMinute], criterion: Criterion) -> Int {
+pub spec fn dose_of(shift: [ShiftMinute], criterion: Criterion) -> Int {
   shift.sum(minute => dose_heard(minute.heard, criterion))
 }
 
@@ -47,6 +47,14 @@ spec fn is_tally_of(area: Name, tally: Tally, shift: [ShiftMinute], criterion: C
     and tally.unmeasured
       == shift.count(each => each.area == area and not is_fully_heard(each.heard))
     and tally.overloaded == shift.count(each => each.area == area and each.heard.overloaded)
+}
+
+// The main source is an area that no other exceeds, and there's one if there's any dose.
+pub spec fn is_main_source(named: Source?, shift: [ShiftMinute], criterion: Criterion) -> Bool {
+  main = named else return dose_of(shift, criterion) == 0
+  dose_of(shift, criterion) != 0
+    and is_tally_of(main.area, main.tally, shift, criterion)
+    and every minute in shift { dose_in(minute.area, shift, criterion) <= main.tally.dose }
 }
 
 // ## Assessing a shift
@@ -89,12 +97,7 @@ pub fn assess(shift: [ShiftMinute], criterion: Criterion) -> Exposure {
     }
   }
 
-  // The main source is an area that no other exceeds, and there's one if there's any dose.
-  claim (result.main_source() is none) == (dose_of(shift, criterion) == 0)
-  claim if result.main_source() is some(main) {
-    is_tally_of(main.area, main.tally, shift, criterion)
-      and every minute in shift { dose_in(minute.area, shift, criterion) <= main.tally.dose }
-  }
+  claim is_main_source(result.main_source(), shift, criterion)
 
   var total = Tally {}, by_area = Map<Name, Tally>()
   for at, minute in shift {

@@ -5,7 +5,7 @@ import zone { Zone }
 import server/saved_state
 import server/store
 import ./calendar { Stay }
-import ./dose { Criterion }
+import ./dose { Criterion, full_dose }
 import ./exposure { Exposure, ShiftMinute }
 import ./layout { JobRow }
 import ./names { Name }
@@ -28,16 +28,29 @@ pub fn Day.summary(self) -> List<Text> {
     // Readings go on being saved during a long report.
     if not tasks.yield_now() { fail Rejection.stopping }
     shift = @state.shift_on(job, @date) else continue
-    assessed = @assess(shift)
-    rows.push(JobRow {
-      job,
-      verdict: assessed.verdict,
-      total: assessed.total,
-      main_source: assessed.main_source(),
-    })
+    rows.push(@row(job, shift))
   }
 
   [@heading()] + layout.summary(rows, @criterion)
+}
+
+// A job's line in the day's report has the verdict, dose and main source of the saved readings.
+fn Day.row(self, job: Name, shift: Shift) -> JobRow {
+  claim if succeeds and calendar.stays(shift, @date, @clocks) returns stays {
+    result.job == job
+      and result.total.dose == exposure.dose_of(saved_minutes(@state, stays), @criterion)
+      and (result.verdict is :over) == (result.total.dose > full_dose)
+      and (result.verdict is not :within or is_all_heard(@state, stays))
+      and exposure.is_main_source(result.main_source, saved_minutes(@state, stays), @criterion)
+  }
+
+  assessed = @assess(shift)
+  JobRow {
+    job,
+    verdict: assessed.verdict,
+    total: assessed.total,
+    main_source: assessed.main_source(),
+  }
 }
 
 pub fn Day.job_report(self, job: Name) -> List<Text> {
@@ -64,23 +77,69 @@ fn Day.section(self, title: Str, shift: Shift, assessed: Exposure) -> List<Text>
   ["{title} {Rota.works(shift).words()}"] + layout.breakdown(assessed, @criterion)
 }
 
+// ## From saved readings to a verdict
+
+// What's saved of each minute of the stays, in the area where the job was then.
+spec fn saved_minutes(state: State, stays: [Stay]) -> [ShiftMinute] {
+  stays.flat_map(stay => saved_during(state, stay))
+}
+
+spec fn saved_during(state: State, stay: Stay) -> [ShiftMinute] {
+  range_list(stay.first, stay.end)
+    .map(number => ShiftMinute { area: stay.area, heard: state.saved(stay.area, number) })
+}
+
+// Whether every second of the stays is saved under the area where the job was, with no overload.
+spec fn is_all_heard(state: State, stays: [Stay]) -> Bool {
+  every stay in stays {
+    every number in stay.first..stay.end {
+      exposure.is_fully_heard(state.saved(stay.area, number))
+        and not state.saved(stay.area, number).overloaded
+    }
+  }
+}
+
 fn Day.assess(self, shift: Shift) -> Exposure {
+  // So all that's claimed of `exposure.assess` holds of the saved readings.
+  claim if succeeds and calendar.stays(shift, @date, @clocks) returns stays {
+    any exposure.assess(minutes, criterion) returned assessed {
+      minutes == saved_minutes(@state, stays) and criterion == @criterion and assessed == result
+    }
+  }
+
+  claim if succeeds and calendar.stays(shift, @date, @clocks) returns stays {
+    if result.verdict is :within { is_all_heard(@state, stays) }
+  }
+
   stays = calendar.stays(shift, @date, @clocks)
   minutes = store.read_state(copy @state, state => shift_minutes(state, stays)) catch e {
     if tasks.is_canceled() { fail Rejection.stopping }
     fail e
   }
 
+  prove minutes == saved_minutes(@state, stays)
   exposure.assess(minutes, @criterion)
 }
 
 fn shift_minutes(state: State, stays: [Stay]) -> List<ShiftMinute> {
   claim result.size == stays.sum(stay => stay.end - stay.first)
+  claim result == saved_minutes(state, stays)
+  claim is_all_heard(state, stays) or any minute in result {
+    not exposure.is_fully_heard(minute.heard) or minute.heard.overloaded
+  }
 
   var minutes = List<ShiftMinute>()
-  for stay in stays {
+  for at, stay in stays {
+    invariant is_all_heard(state, stays[..at]) or any minute in minutes {
+      not exposure.is_fully_heard(minute.heard) or minute.heard.overloaded
+    }
+
+    spec earlier = minutes.size
     heard_there = state.minutes_in(stay.area, stay.first, stay.end)
     minutes.append(heard_there.map(heard => ShiftMinute { area: stay.area, heard }))
+    prove every number in stay.first..stay.end {
+      minutes[earlier + number - stay.first].heard == state.saved(stay.area, number)
+    }
   }
 
   minutes
