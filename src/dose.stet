@@ -58,6 +58,44 @@ pub proof fn exchange_rate_doubles_the_dose(criterion: Criterion, level: Level, 
   claim criterion.dose_per_second(louder) == 2 * criterion.dose_per_second(level)
 }
 
+// A louder second never adds less than a quieter one, above the limit or below it.
+pub proof fn louder_never_adds_less(criterion: Criterion, quieter: Level, louder: Level) {
+  require quieter <= louder
+  claim criterion.dose_per_second(quieter) <= criterion.dose_per_second(louder)
+
+  if quieter < louder {
+    a_tenth_louder_never_adds_less(criterion, quieter)
+    louder_never_adds_less(criterion, quieter + 1, louder)
+  }
+}
+
+proof fn a_tenth_louder_never_adds_less(criterion: Criterion, level: Level) {
+  require level < 2_000
+  claim criterion.dose_per_second(level) <= criterion.dose_per_second(level + 1)
+
+  rate = criterion.exchange_rate
+  doublings = (level - criterion.limit).floor_div(rate)
+  rise = (level - criterion.limit).floor_mod(rate)
+  prove -60 <= doublings <= 70
+  if rise + 1 < rate {
+    prove (level + 1 - criterion.limit).floor_div(rate) == doublings
+    prove (level + 1 - criterion.limit).floor_mod(rate) == rise + 1
+    prove are_parts_in_order
+    prove parts_of_doubling[rate][rise] <= parts_of_doubling[rate][rise + 1]
+  } else {
+    prove (level + 1 - criterion.limit).floor_div(rate) == doublings + 1
+    prove (level + 1 - criterion.limit).floor_mod(rate) == 0
+  }
+}
+
+const are_parts_in_order: Bool = is_in_order(parts_of_doubling)
+
+fn is_in_order(parts: [[PartOfDoubling; 100]; 101]) -> Bool {
+  every rate in 1..101 {
+    every rise in 1..rate { parts[rate][rise - 1] <= parts[rate][rise] }
+  }
+}
+
 pub fn Criterion.description(self) -> Text {
   "limit {decibels.text(@limit)} dB for 8 hours, exchange rate {decibels.text(@exchange_rate)} dB"
 }
