@@ -65,7 +65,15 @@ pub fn State.shift_on(self, job: Name, date: Date) -> Shift? {
   if latest.first() is some(:works(shift)) { shift } else { none }
 }
 
+spec fn State.differs_only_in_rota(self, was: State, job: Name, from: Date) -> Bool {
+  identical(self, State { ..was, rotas: @rotas })
+    and every key: (Name, Date) { key == (job, from) or @rotas.row(key) == was.rotas.row(key) }
+}
+
 pub fn State.set_rota(edit self, job: Name, from: Date, rota: Rota) fails Rejection {
+  claim if succeeds { @rotas.row((job, from)) == rota }
+  claim @differs_only_in_rota(old self, job, from)
+
   count = @rotas.count_under(job)
   if count == 0 and @jobs().size >= max_jobs { fail :full }
   if count >= max_rotas_per_job and not @rotas.has((job, from)) { fail :full }
@@ -73,6 +81,9 @@ pub fn State.set_rota(edit self, job: Name, from: Date, rota: Rota) fails Reject
 }
 
 pub fn State.drop_rota(edit self, job: Name, from: Date) fails Rejection {
+  claim @rotas.row((job, from)) is none
+  claim @differs_only_in_rota(old self, job, from)
+
   if not @rotas.has((job, from)) { fail :missing }
   @rotas.remove((job, from))
 }

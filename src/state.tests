@@ -1,4 +1,5 @@
 import ./decibels { Level }
+import ./rota { ClockTime, Stint }
 
 const monday = Date { year: 2027, month: 1, day: 4 }
 
@@ -26,6 +27,55 @@ test "at a quota, a rota can be replaced but not added" {
   expect state.set_rota("weld", monday, :off) fails :full
   state.drop_rota("job1", monday)
   state.set_rota("weld", monday, :off)
+}
+
+// The names begin alike, and the dates are in another order by their days or months alone.
+const few_jobs: List<Name> = ["press", "press-2", "weld"]
+
+const few_dates: List<Date> = [
+  Date { year: 1969, month: 12, day: 31 },
+  Date { year: 2026, month: 10, day: 30 },
+  Date { year: 2027, month: 2, day: 9 },
+  Date { year: 2027, month: 2, day: 10 },
+  Date { year: 9999, month: 1, day: 1 },
+]
+
+type JobIndex = Int where 0 <= it < 3
+type DateIndex = Int where 0 <= it < 5
+type RotaEdit = works(ClockTime) | off | drop
+
+test "a day's rota agrees with a plain list" (edits: List<(JobIndex, DateIndex, RotaEdit)>) {
+  var state = State {}, model = List<(Name, Date, Rota)>()
+  for (job_index, date_index, rota_edit) in edits {
+    (job, from) = (few_jobs[job_index], few_dates[date_index])
+    had_rota = model.any(entry => entry.0 == job and entry.1 == from)
+    model.retain(entry => entry.0 != job or entry.1 != from)
+    rota: Rota? = match rota_edit {
+      :works(start) => :works(Shift { start, stints: [Stint { area: "yard", minutes: 60 }] })
+      :off => :off
+      :drop => none
+    }
+
+    if rota is some(given) {
+      state.set_rota(job, from, given)
+      model.push((job, from, given))
+    } else if had_rota {
+      state.drop_rota(job, from)
+    } else {
+      expect state.drop_rota(job, from) fails :missing
+    }
+  }
+
+  expect state.jobs() == few_jobs.filter(job => model.any(entry => entry.0 == job))
+  for job in few_jobs {
+    own = model.filter(entry => entry.0 == job).sorted_by(entry => entry.1.day_number())
+    expect state.rotas_of(job) == own.map(entry => (entry.1, entry.2))
+    for date in few_dates {
+      latest = own.last_where(entry => entry.1.day_number() <= date.day_number())
+      expected: Shift? = if latest is some((_, _, :works(shift))) { shift } else { none }
+      expect state.shift_on(job, date) == expected
+    }
+  }
 }
 
 test "a reading that spans two minutes is split between them, in its own area" {
