@@ -17,6 +17,15 @@ import ./names { Name }
 import ./state { database }
 import ./talk
 
+// The saved data is reached only by a hygienist who has signed in, or to save a meter's reading.
+claim never uses saved_state.Database.state except [talk.serve_requests]
+claim never uses saved_state.Database.change except [talk.serve_requests, meters.save]
+claim never uses talk.serve_requests except [talk.handle_connection]
+claim never uses meters.save except [meters.answer]
+
+// A hygienist can't speak for a meter.
+claim never uses state.State.record except [meters.save]
+
 data Options is cli.Cli {
   listen: net.Address,  // where hygienists connect, by TCP
   meters: net.Address,  // where meters send readings, by UDP

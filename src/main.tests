@@ -2,8 +2,8 @@
 import tasks
 import time
 import server/scenarios {
-  checkpoint, move_clock, power_loss, run_command, send_sigterm, set_disk_fault, start,
-  udp_connect_to, write_bytes,
+  checkpoint, count_writes_containing, move_clock, power_loss, run_command, send_sigterm,
+  set_disk_fault, start, udp_connect_to, write_bytes,
 }
 
 with scenarios
@@ -351,5 +351,46 @@ test "a line that isn't a command closes the connection, and the lines after it 
     sign_in("bo")
     expect send("bo", "JOBS") == "OK"
     expect send("bo", "x".repeat(5_000)) == "ERR line: a line has 4096 bytes at most"
+  })
+}
+
+// ## What's kept private
+
+// All that a meter and a stranger are told, whichever way they try.
+fn replies_to_outsiders(connection: Str) -> List<Text> {
+  at = unix_time("04T22:55")
+  readings = ["{at} 60 50 ok", "{at} 60 130 overload", "{at} 60", "{at + 86_400} 60 90 ok"]
+  requests = ["LIMIT", "JOBS", "ROTAS fitter", "JOB fitter 2027-01-04", "DROP fitter 2027-01-04"]
+  var replies = readings.map(reading => send_reading("press", reading))
+  for i, request in requests {
+    replies.push(send_reading("press", request))
+    replies.push(send("{connection}-{i}", request))
+    replies.push(send("{connection}-meter-{i}", "AUTH {meter_token("press")}\n{request}"))
+  }
+
+  replies
+}
+
+test "a meter or a stranger can't tell whether there's a limit, a rota or an earlier reading" {
+  with_server(() => {
+    with_nothing_saved = replies_to_outsiders("early")
+    set_up_fitter()
+    expect replies_to_outsiders("late") == with_nothing_saved
+    expect ask("JOBS") == ["fitter", "OK"]
+  })
+}
+
+test "a token is never logged or saved, even with a request that's refused" {
+  with_server(() => {
+    since = checkpoint()
+    set_up_fitter()
+    _ = replies_to_outsiders("outsider")
+    set_disk_fault(:full)
+    expect send_reading("weld", "600 1 80 ok") == "ERR down 600 1"
+
+    expect since.places_reached("weld") == [:log] and count_writes_containing("fitter") > 0
+    for token in [hygienist_token, meter_token("press"), meter_token("weld")] {
+      expect since.places_reached(token).is_empty() and count_writes_containing(token) == 0
+    }
   })
 }

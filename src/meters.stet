@@ -6,10 +6,11 @@ import tasks
 import server/auth
 import server/config
 import server/rules
+import server/saved_state
 import ./decibels { Level }
 import ./minutes { Reading, ReadingLength, UnixSecond }
 import ./names { Name }
-import ./state { database }
+import ./state { database, State }
 
 const max_datagram_size = 512
 
@@ -49,8 +50,15 @@ fn next_datagram(socket: net.Socket) -> tasks.Next<Datagram> {
 // A stranger gets no reply, since the sender's address may be forged.
 fn answer(datagram: [u8], meters: config.Tokens) -> Text? {
   claim before save(area, _) {
-    any auth.verify_token_text(_, _) returned some(meter) { meter.subject == area }
+    any auth.verify_token_text(_, tokens) returned some(meter) {
+      meter.subject == area and identical(tokens, meters)
+    }
   }
+
+  claim result is none or auth.verify_token_text returned some(_)
+
+  // A reading is confirmed only once it's saved.
+  claim if result is some(reply) and reply.starts_with("OK") { save returned _ }
 
   words = (try datagram.utf8()).words().list()
   meter = try auth.verify_token_text(try words.first(), meters)
@@ -69,6 +77,9 @@ fn answer(datagram: [u8], meters: config.Tokens) -> Text? {
 }
 
 fn save(area: Name, reading: Reading) {
+  claim if succeeds { saved_state.Database.change returned _ }
+  claim before State.record(_, place, recorded) { place == area and recorded == reading }
+
   database.change(rules.no_caller(), (state, _) => state.record(area, reading))
 }
 

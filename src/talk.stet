@@ -8,6 +8,7 @@ import server/auth_throttle
 import server/config
 import server/listener
 import server/rules
+import server/saved_state
 import ./protocol { Request }
 import ./rejection { Rejection }
 import ./reports
@@ -26,7 +27,11 @@ pub fn handle_connection(
   hygienists: config.Tokens,
   clocks: Zone,
 ) {
-  claim before serve_requests(_, _) { auth_throttle.verify_token_text returned :valid(_) }
+  claim before serve_requests(_, _) {
+    any auth_throttle.verify_token_text(_, _, tokens) returned :valid(_) {
+      identical(tokens, hygienists)
+    }
+  }
 
   if not sign_in(edit connection, hygienists) { return connection.send(refusal(:token)) }
   connection.send("OK\n")
@@ -73,6 +78,13 @@ fn refusal(reason: Rejection) -> Text { "ERR {reason.name}: {reason.explanation}
 
 // Returns the lines that come before OK.
 fn respond(request: Request, clocks: Zone) -> List<Text> {
+  // A change is confirmed only once it's saved, and no other request changes anything.
+  claim if request is :set_criterion(_) | :set_rota(..) | :drop_rota(..) {
+    fails or saved_state.Database.change returned _
+  } else {
+    saved_state.Database.change never called
+  }
+
   match request {
     :set_criterion(criterion) => save(state => { state.criterion = criterion })
     :show_criterion => [database.state().chosen_criterion().description()]
