@@ -23,8 +23,18 @@ pub fn day(date: Date, clocks: Zone) -> Day {
 
 // Every job that has a shift.
 pub fn Day.summary(self) -> List<Text> {
+  // A report that's cut short is refused, since it could pass for a whole one.
+  claim before layout.summary(listed, _) {
+    listed.map(row => row.job)
+      == @state.jobs().filter(job => @state.shift_on(job, @date) is not none)
+  }
+
   var rows = List<JobRow>()
-  for job in @state.jobs() {
+  jobs = @state.jobs()
+  for at, job in jobs {
+    invariant rows.map(row => row.job)
+      == jobs[..at].filter(each => @state.shift_on(each, @date) is not none)
+
     // Readings go on being saved during a long report.
     if not tasks.yield_now() { fail Rejection.stopping }
     shift = @state.shift_on(job, @date) else continue

@@ -1,0 +1,82 @@
+#!/usr/bin/env python3
+"""Stops the built server while it's working on long reports. Work takes no time in a scenario test,
+so only here does a shutdown run out of patience with one."""
+import os
+import socket
+import subprocess
+import time
+
+PORT = int(os.environ["PORT"])
+TOKEN = "ann-0123456789abcdef"
+STOPPING = b"ERR stopping: the server is shutting down\n"
+
+# Together the reports need about a minute, and a shutdown waits four seconds.
+JOBS, HYGIENISTS = 1000, 40
+
+
+def start_server():
+    address = f"127.0.0.1:{PORT}"
+    server = subprocess.Popen(
+        [os.environ["PROGRAM"], "--listen", address, "--meters", address, "--zone", "UTC"],
+        env={**os.environ, "HYGIENISTS": f"ann:{TOKEN}", "METERS": "press:press-0123456789abcdef"},
+        stdout=subprocess.PIPE,
+    )
+    assert server.stdout.readline().startswith(b"listening")
+    return server
+
+
+def send(stream, request):
+    stream.write(f"{request}\n".encode())
+    stream.flush()
+
+
+def expect_ok(stream, request):
+    send(stream, request)
+    assert stream.readline() == b"OK\n", request
+
+
+def sign_in():
+    stream = socket.create_connection(("127.0.0.1", PORT), timeout=60).makefile("rwb")
+    expect_ok(stream, f"AUTH {TOKEN}")
+    return stream
+
+
+def hear_a_day():
+    with socket.socket(type=socket.SOCK_DGRAM) as meter:
+        meter.settimeout(60)
+        meter.connect(("127.0.0.1", PORT))
+        for start in range(0, 24 * 60 * 60, 60):
+            meter.send(f"press-0123456789abcdef {start} 60 80 ok".encode())
+            assert meter.recv(512) == f"OK {start} 60\n".encode()
+
+
+def main():
+    server = start_server()
+    try:
+        hear_a_day()
+        ann = sign_in()
+        expect_ok(ann, "LIMIT 85 3")
+        for number in range(JOBS):
+            expect_ok(ann, f"ROTA job{number} 1970-01-01 00:00 press 00:00")
+
+        waiting = [sign_in() for _ in range(HYGIENISTS)]
+        for stream in waiting:
+            send(stream, "REPORT 1970-01-01")
+        time.sleep(0.5)
+        server.terminate()
+
+        # A report that lacked some jobs could pass for a whole one, so none of it may be sent.
+        for stream in waiting:
+            reply = stream.read()
+            assert reply == STOPPING, reply[:200]
+        assert server.wait(30) == 0
+
+        server = start_server()
+        ann = sign_in()
+        send(ann, "JOB job0 1970-01-01")
+        assert [ann.readline() for _ in range(3)][2] == b"verdict within\n"
+    finally:
+        server.kill()
+
+
+main()
