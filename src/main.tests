@@ -115,6 +115,7 @@ test "when two hygienists drop a rota at once, one of them is told that it's gon
 test "a reading is confirmed, unless it's malformed, from the future or can't be saved" {
   with_server(() => {
     noon = unix_time("05T12:00")
+    expect send_reading("press", "{noon + 1} 60 91.5 ok") == "ERR future {noon + 1} 60"
     expect send_reading("press", "{noon + 30} 60 91.5 ok") == "ERR future {noon + 30} 60"
     expect send_reading("press", "{noon} 60 91.5 ok") == "OK {noon} 60"
     expect send_reading("press", "{noon} 60 91.5") == "ERR bad"
@@ -227,8 +228,12 @@ test "a shift that the clocks skip isn't called within the limit, or a gain" {
     expect ask("ROTA stoker 2026-03-29 02:10 press 02:40") == ["OK"]
     expect ask("REPORT 2026-03-29").has("stoker unknown - - >=0.0% - 0 0 0")
     expect ask("JOB stoker 2026-03-29").has("verdict unknown")
-    expect ask("WHATIF stoker 2026-03-29 02:00 weld 03:00")
-      .has("change unknown, since the clocks skip a whole shift")
+
+    no_answer = "change unknown, since the clocks skip a whole shift"
+    expect ask("WHATIF stoker 2026-03-29 02:00 weld 03:00").has(no_answer)
+    expect ask("WHATIF stoker 2026-03-29 06:00 weld 14:00").has(no_answer)
+    expect ask("ROTA fitter 2026-03-29 06:00 weld 14:00") == ["OK"]
+    expect ask("WHATIF fitter 2026-03-29 02:00 weld 03:00").has(no_answer)
   })
 }
 
@@ -305,6 +310,18 @@ test "a move to or from an unmeasured area has no known effect" {
     expect ask("ROTA driver 2027-01-04 23:50 yard 00:10") == ["OK"]
     expect ask("WHATIF driver 2027-01-04 23:50 weld 00:10").has(no_answer)
     expect ask("WHATIF nobody 2027-01-04 23:50 weld 00:10")[0].starts_with("ERR no_shift")
+  })
+}
+
+test "a move to or from an overloaded meter has no known effect" {
+  with_server(() => {
+    set_up_fitter()
+    hear("canteen", "04T23:05", 1, "85 overload")
+    no_answer = "change unknown, since some minutes are unmeasured or overloaded"
+    expect ask("WHATIF fitter 2027-01-04 23:50 canteen 00:10").has(no_answer)
+
+    expect ask("ROTA cook 2027-01-04 23:50 canteen 00:10") == ["OK"]
+    expect ask("WHATIF cook 2027-01-04 23:50 weld 00:10").has(no_answer)
   })
 }
 
