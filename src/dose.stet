@@ -79,7 +79,6 @@ proof fn a_tenth_louder_never_adds_less(criterion: Criterion, level: Level) {
   prove -60 <= doublings <= 70
   if rise + 1 < rate {
     prove (level + 1 - criterion.limit).floor_div(rate) == doublings
-    prove (level + 1 - criterion.limit).floor_mod(rate) == rise + 1
     prove are_parts_in_order
     prove parts_of_doubling[rate][rise] <= parts_of_doubling[rate][rise + 1]
   } else {

@@ -110,13 +110,20 @@ spec fn is_all_heard(state: State, stays: [Stay]) -> Bool {
 }
 
 fn Day.assess(self, shift: Shift) -> Exposure {
-  // So all that's claimed of `exposure.assess` holds of the saved readings.
+  // It assesses just what's saved, so all that's claimed of `exposure.assess` holds of that.
   claim if succeeds and calendar.stays(shift, @date, @clocks) returns stays {
     any exposure.assess(minutes, criterion) returned assessed {
       minutes == saved_minutes(@state, stays) and criterion == @criterion and assessed == result
     }
   }
 
+  claim if succeeds and calendar.stays(shift, @date, @clocks) returns stays {
+    result.total.dose == exposure.dose_of(saved_minutes(@state, stays), @criterion)
+      and (result.verdict is :over) == (result.total.dose > full_dose)
+      and exposure.is_main_source(result.main_source(), saved_minutes(@state, stays), @criterion)
+  }
+
+  // Nobody is told that they're safe on the strength of another area's or minute's readings.
   claim if succeeds and calendar.stays(shift, @date, @clocks) returns stays {
     if result.verdict is :within { is_all_heard(@state, stays) }
   }
@@ -144,12 +151,8 @@ fn shift_minutes(state: State, stays: [Stay]) -> List<ShiftMinute> {
       not exposure.is_fully_heard(minute.heard) or minute.heard.overloaded
     }
 
-    spec earlier = minutes.size
     heard_there = state.minutes_in(stay.area, stay.first, stay.end)
     minutes.append(heard_there.map(heard => ShiftMinute { area: stay.area, heard }))
-    prove every number in stay.first..stay.end {
-      minutes[earlier + number - stay.first].heard == state.saved(stay.area, number)
-    }
   }
 
   minutes
