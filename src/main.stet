@@ -23,8 +23,11 @@ claim never uses saved_state.Database.change except [talk.serve_requests, meters
 claim never uses talk.serve_requests except [talk.handle_connection]
 claim never uses meters.save except [meters.answer]
 
-// A hygienist can't speak for a meter.
+// A hygienist can't speak for a meter, or a meter for a hygienist.
 claim never uses state.State.record except [meters.save]
+claim never uses state.State.set_criterion except [talk.serve_requests]
+claim never uses state.State.set_rota except [talk.serve_requests]
+claim never uses state.State.drop_rota except [talk.serve_requests]
 
 data Options is cli.Cli {
   listen: net.Address,  // where hygienists connect, by TCP

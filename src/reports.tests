@@ -14,7 +14,7 @@ fn minute_in(area: Name) -> Shift { Shift { start: 0, stints: [Stint { area, min
 // Saves a job that spends one minute in the press shop, and what was heard there.
 fn day_of_one_job() -> Day {
   database.change(rules.no_caller(), (state, _) => {
-    state.criterion = Criterion { limit: 850, exchange_rate: 30 }
+    state.set_criterion(Criterion { limit: 850, exchange_rate: 30 })
     state.set_rota("setter", first_day, :works(minute_in("press")))
     state.record("press", Reading { start: 0, seconds: 60, level: 800, overloaded: false })
   })

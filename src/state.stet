@@ -14,7 +14,7 @@ const max_rotas_per_job = 4_000
 
 pub type State {
   // There's no default, since the law differs from place to place.
-  pub criterion: Criterion? = none,
+  pub readonly criterion: Criterion? = none,
 
   // A rota is in force from the date in its key until the job's next one, so a new rota leaves the
   // reports of earlier days alone.
@@ -40,6 +40,8 @@ pub State is saved_state.Stored {
 pub const database = saved_state.Database<State>.new()
 
 pub fn State.chosen_criterion(self) -> Criterion fails Rejection { @criterion else fail :no_limit }
+
+pub fn State.set_criterion(edit self, criterion: Criterion) { @criterion = criterion }
 
 // ## Rotas
 

@@ -86,7 +86,7 @@ fn respond(request: Request, clocks: Zone) -> List<Text> {
   }
 
   match request {
-    :set_criterion(criterion) => save(state => { state.criterion = criterion })
+    :set_criterion(criterion) => save(state => state.set_criterion(criterion))
     :show_criterion => [database.state().chosen_criterion().description()]
     :set_rota(job, from, rota) => save(state => state.set_rota(job, from, rota))
     :drop_rota(job, from) => save(state => state.drop_rota(job, from))
