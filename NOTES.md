@@ -41,6 +41,8 @@
 - Areas with equal doses are listed in the rota's order.
 - WHATIF gives a figure for the change only if both shifts are fully measured with no overload. It's
   the difference between the two doses as they're shown.
+- A shutdown gives reports under four seconds to finish. One that's cut short gets `ERR stopping`, and
+  none of its rows.
 - Readings are kept for good, and an old one is accepted at any time.
 - There may be 1,000 jobs with 4,000 rotas each. A line may have 4,096 bytes, and a datagram 512. A
   connection is closed after 15 idle minutes.

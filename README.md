@@ -89,18 +89,38 @@ A request is one line. Its reply is any number of lines and then `OK`, or else `
 A shift is local times and areas in turn, as in `22:00 press 02:00 packing 06:00`, and belongs to the date on which it begins. A name is 1 to 32 of a-z, 0-9, `-` and `_`. Nothing is encrypted, so keep both ports on a network that you trust.
 
 ## What's proved
-Of a shift's minutes, given what was heard in each:
-- The verdict is `within` only if every second was heard and no minute was overloaded. It's `over` exactly when the dose is above 100%, and `unknown` only if there was a gap or an overload.
-- Each minute is counted once, as measured or unmeasured, and the dose is the sum of its seconds' doses.
-- Each area gets the dose of its own minutes, the areas add up to the total, and the first has the most.
+The proofs take the store and the time zone library at their word, and a claim about a result covers the calls that return.
 
-And elsewhere:
-- Eight hours at the limit is exactly 100%. From the limit up, a rise by the exchange rate doubles a second's dose. Rounding never takes a dose that's over 100% down to 100.0%.
-- A shift's stays follow each other with no gap or overlap, and as many minutes are fetched as they last.
-- Adding a reading to a minute sets just the seconds that it covers, and never lowers a level or clears an overload. Repeats and order make no difference.
-- A reading is saved only under the area that its token names, commands are served only after a token was accepted, and comparing rotas makes no change to the store.
+**Saving a reading**
+- It sets just the seconds that it covers, to the louder level, in every minute that it touches and in its own area alone. Its overload marks just those minutes. Repeats and order make no difference to a minute.
+- No change that the server makes lowers a saved level, loses a second or clears an overload. The store also checks that on every change.
+
+**Placing a shift**
+- Its stays are in the rota's areas, and follow each other with no gap or overlap.
+- In the years 1 to 9997, each stay begins and ends when the clocks show the rota's times. If their offset from UTC is the same at both ends, it has exactly its stint's minutes. Times that the clocks skip are only tested.
+
+**Assessing it,** from what's saved of each of those minutes, in the area where the job was then
+- The verdict is `within` only if the shift has a minute, every second was heard and no minute was overloaded. It's `over` exactly when the dose is above 100%, and `unknown` only if there was a gap, an overload or no minute at all.
+- Each minute is counted once, as measured or unmeasured, and the dose is the sum of its seconds' doses.
+- Each area in which the job spent a minute is listed once, even if nothing was heard there, with the dose and the three counts of its own minutes. The doses add up to the total, and go from largest to smallest.
+- A job's row in REPORT has that dose, and is `within` or `over` only as above. Its main source is an area that no other exceeds, and there's one unless the dose is zero.
+- REPORT has a row for each job that was found to have a shift, or else is refused. Finding the jobs and their shifts is only tested.
+
+**The formula**
+- Eight hours at the limit is exactly 100%. From the limit up, a rise by the exchange rate doubles a second's dose. At any level, a louder second adds at least as much as a quieter one.
+- Rounding never takes a dose that's over 100% down to 100.0%.
+
+**Access and changes**
+- Commands are served only after a token was accepted, and nothing else can read the saved data for a reply or set the limit or a rota.
+- A datagram gets a reply only if its token was accepted. A reading is saved only from a datagram, and under the area that its token names.
+- A reading, a limit or a rota is confirmed only after the store said that its change was saved. No other command changes anything, WHATIF included. Setting or dropping a rota leaves the other rotas, the limit and the readings alone.
 
 ## What's only tested
 - The formula's other values, which are compared with floating point at every level and exchange rate, for three limits.
-- Parsing, choosing a day's rota, turning local times into minutes, saving and fetching the right minutes, and laying out reports. test/full_size.py compares a report of 1,000 jobs from the built server with a plain model.
-- That confirmed readings survive crashes, power failures and a bad disk, and that the limit and rotas survive a power failure.
+- Parsing, and that a request is carried out with the values that were parsed. Refusing a reading from the future.
+- Finding the jobs and the rota that's in force on a day, which are compared with a plain list, and using the limit that's chosen now.
+- Times that the clocks skip, at every jump of every zone from 2000 to 2039.
+- Laying out reports, including shares, `8h_dB`, the order of jobs and WHATIF's figure. test/full_size.py compares a report of 1,000 jobs from the built server with a plain model.
+- That confirmed readings survive crashes, power failures and a bad disk, and that the limit and rotas survive a power failure. That a report fails if its readings can't be read.
+- That a meter's token isn't taken for a hygienist's, or the other way round. That replies to meters and strangers don't depend on what's saved, and that no token is logged or saved.
+- That a report which a shutdown cuts short gets `ERR stopping` and none of its rows, which test/shutdown.py checks on the built server.
