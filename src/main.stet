@@ -56,6 +56,9 @@ fn read_callers() -> Callers {
 }
 
 fn serve(options: Options, callers: Callers, clocks: Zone) {
+  // This covers the store's other ways to read or write too.
+  claim never uses saved_state.Store except [talk.serve_requests, meters.save]
+
   socket = net.listen_udp(options.meters.host, options.meters.port)
   has_listened = listener.serve(
     options.listen.host,
