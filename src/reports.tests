@@ -1,8 +1,9 @@
 import error
+import sim
 import system { FakeDisk }
 import server/rules
 import server/saved_state_disk
-import ./minutes { Reading }
+import ./minutes { Reading, UnixSecond }
 import ./rota { Stint }
 
 with Fs, Disk, FileInfo, FileControl = FakeDisk.new()
@@ -43,5 +44,51 @@ test "readings that can't be read from the disk aren't taken for unmeasured minu
     today = day_of_one_job()
     expect today.job_report("setter").has("verdict within")
     expect today.what_if("setter", minute_in("weld")) fails error.Error { status: 503, .. }
+  }
+}
+
+// ## Reports on a busy server
+
+// Saves a limit, and that many jobs, which each spend one minute in an area of their own.
+fn save_jobs(count: Int) {
+  database.change(rules.no_caller(), (state, _) => {
+    state.set_criterion(Criterion { limit: 850, exchange_rate: 30 })
+    for number in 0..count {
+      name = Name.of("job{number}") else panic("it's a short name")
+      state.set_rota(name, first_day, :works(minute_in(name)))
+      state.record(name, Reading { start: 0, seconds: 60, level: 800, overloaded: false })
+    }
+  })
+
+  database.erase_removed_data()  // This moves the readings into the store's files.
+}
+
+fn hear_another_day(start: UnixSecond) {
+  reading = Reading { start, seconds: 60, level: 900, overloaded: false }
+  database.change(rules.no_caller(), (state, _) => state.record("press", reading))
+}
+
+// Stands for other callers' work, which takes a second whenever it gets its turn.
+fn keep_core_busy() {
+  while tasks.sleep(0s) is :woke { sim.block_core(1s) }
+}
+
+test "a long report is finished, though the store rewrites its files meanwhile" {
+  set_time_limit(120s)
+  with saved_state.Store = saved_state_disk.open_in(database, "data") {
+    database.upkeep().run(() => {
+      save_jobs(100)
+      (report, _) = tasks.all(
+        () => tasks.cancel_when(() => day(first_day, Zone.new_utc()).summary(), keep_core_busy),
+        () => {
+          for second in 0..2 {
+            hear_another_day(86_400 + second)
+            database.erase_removed_data()
+          }
+        },
+      )
+
+      expect report.count(line => line.contains("within")) == 100
+    })
   }
 }
