@@ -92,3 +92,47 @@ test "a long report is finished, though the store rewrites its files meanwhile" 
     })
   }
 }
+
+type Meanwhile = reading | compaction | pause | new_limit | new_rota
+
+fn carry_out(event: Meanwhile, start: UnixSecond) {
+  match event {
+    :reading => hear_another_day(start)
+    :compaction => {
+      hear_another_day(start)  // The store only rewrites files that have changed.
+      database.erase_removed_data()
+    }
+    :pause => _ = tasks.sleep(15s)
+    :new_limit => database.change(rules.no_caller(), (state, _) => {
+      state.set_criterion(Criterion { limit: 600, exchange_rate: 50 })
+    })
+    :new_rota => database.change(rules.no_caller(), (state, _) => {
+      for job in state.jobs() { state.set_rota(job, first_day, :works(minute_in("yard"))) }
+    })
+  }
+}
+
+fn each_report() -> List<Text> {
+  today = day(first_day, Zone.new_utc())
+  today.job_report("job0") + today.what_if("job0", minute_in("job1")) + today.summary()
+}
+
+test "a report says what it would on an idle server, whatever happens after it begins" {
+  set_time_limit(120s)
+  (first, second) = (each(Meanwhile.all), each(Meanwhile.all))
+  with saved_state.Store = saved_state_disk.open_in(database, "data") {
+    database.upkeep().run(() => {
+      save_jobs(100)
+      when_idle = each_report()
+      (when_busy, _) = tasks.all(
+        () => tasks.cancel_when(each_report, keep_core_busy),
+        () => {
+          _ = tasks.sleep(1ms)
+          for i, event in [first, second, first, second] { carry_out(event, 86_400 + i) }
+        },
+      )
+
+      expect when_busy == when_idle
+    })
+  }
+}
