@@ -41,6 +41,8 @@
 - Areas with equal doses are listed in the rota's order.
 - WHATIF gives a figure for the change only if both shifts are fully measured with no overload. It's
   the difference between the two doses as they're shown.
+- REPORT uses the limit and the rotas as they were when it began. Each job's row counts the readings
+  that were saved by its turn, so one that arrives meanwhile may be in some rows and not in others.
 - A shutdown gives reports under four seconds to finish. One that's cut short gets `ERR stopping`, and
   none of its rows.
 - Readings are kept for good, and an old one is accepted at any time.

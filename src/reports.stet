@@ -1,4 +1,4 @@
-// Builds the reports. Each reads one version of the state, whatever arrives meanwhile.
+// Builds the reports. Each uses one limit and one set of rotas, whatever changes meanwhile.
 import tasks
 import time { Date }
 import zone { Zone }
@@ -21,12 +21,24 @@ pub fn day(date: Date, clocks: Zone) -> Day {
   Day { date, clocks, criterion: state.chosen_criterion(), state }
 }
 
+// The store withdraws the readings of an old state when it rewrites its files, so long work has to
+// keep getting the latest. That one has all that the old one had, since no reading is ever lost.
+fn Day.with_latest_readings(self) -> Day { Day { ..self, state: database.state() } }
+
 // Every job that has a shift.
 pub fn Day.summary(self) -> List<Text> {
   // A report that's cut short is refused, since it could pass for a whole one.
   claim before layout.summary(listed, _) {
     listed.map(row => row.job)
       == @state.jobs().filter(job => @state.shift_on(job, @date) is not none)
+  }
+
+  // Only the readings may be newer than the report.
+  claim before Day.row(latest, job, shift) {
+    latest.date == @date
+      and latest.criterion == @criterion
+      and identical(latest.clocks, @clocks)
+      and @state.shift_on(job, @date) == shift
   }
 
   var rows = List<JobRow>()
@@ -38,7 +50,7 @@ pub fn Day.summary(self) -> List<Text> {
     // Readings go on being saved during a long report.
     if not tasks.yield_now() { fail Rejection.stopping }
     shift = @state.shift_on(job, @date) else continue
-    rows.push(@row(job, shift))
+    rows.push(@with_latest_readings().row(job, shift))
   }
 
   [@heading()] + layout.summary(rows, @criterion)
