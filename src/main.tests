@@ -127,6 +127,15 @@ test "a reading is confirmed, unless it's malformed, from the future or can't be
   })
 }
 
+test "a meter is told that its reading is malformed, even if that isn't UTF-8" {
+  with_server(() => {
+    words = "{meter_token("press")} 600 60 91.5 ok"
+    at = each(meter_token("press").size + 1..=words.size)
+    datagram = concat([words[..at], [0xff], words[at..]])
+    expect write_bytes("press", datagram, 1s).bytes() == "ERR bad\n"
+  })
+}
+
 test "a datagram without a meter's token gets no reply, and the server carries on" {
   with_server(() => {
     for token in ["", "wrong-0123456789abcdef", hygienist_token, "x".repeat(600)] {
@@ -368,6 +377,14 @@ test "a line that isn't a command closes the connection, and the lines after it 
     sign_in("bo")
     expect send("bo", "JOBS") == "OK"
     expect send("bo", "x".repeat(5_000)) == "ERR line: a line has 4096 bytes at most"
+  })
+}
+
+test "a name that isn't UTF-8 is refused as a name, and the connection stays open" {
+  with_server(() => {
+    line = concat(["ROTA cook 2027-01-04 06:00 caf", [0xe9], " 14:00\n"])  // café, in Latin-1
+    expect write_bytes("ann", line, 1s).bytes().starts_with("ERR name")
+    expect send("ann", "JOBS") == "OK"
   })
 }
 
