@@ -60,7 +60,7 @@ fn answer(datagram: [u8], meters: config.Tokens) -> Text? {
   // A reading is confirmed only once it's saved.
   claim if result is some(reply) and reply.starts_with("OK") { save returned _ }
 
-  words = (try datagram.utf8()).words().list()
+  words = datagram.utf8_lossy().words().list()
   meter = try auth.verify_token_text(try words.first(), meters)
   area = Name.of(meter.subject) else panic("main checks the areas' names")
   reading = parse_reading(words[1..]) else return "ERR bad"

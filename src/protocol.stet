@@ -24,7 +24,7 @@ pub fn parse_sign_in(line: [u8]) -> Text? {
 }
 
 pub fn parse(line: [u8]) -> Request fails Rejection {
-  words = (line.utf8() else fail :unknown).words().list()
+  words = line.utf8_lossy().words().list()
   match words {
     ["LIMIT", limit, rate] => :set_criterion(parse_criterion(limit, rate) else fail :limit)
     ["LIMIT"] => :show_criterion
