@@ -33,6 +33,13 @@ pub fn Day.summary(self) -> List<Text> {
       == @state.jobs().filter(job => @state.shift_on(job, @date) is not none)
   }
 
+  // Each row is laid out just as it was assessed.
+  claim before layout.summary(listed, _) {
+    every row in listed {
+      any Day.row(_, _, _) returned assessed { assessed == row }
+    }
+  }
+
   // Only the readings may be newer than the report.
   claim before Day.row(latest, job, shift) {
     latest.date == @date
@@ -46,6 +53,9 @@ pub fn Day.summary(self) -> List<Text> {
   for at, job in jobs {
     invariant rows.map(row => row.job)
       == jobs[..at].filter(each => @state.shift_on(each, @date) is not none)
+    invariant every row in rows {
+      any Day.row(_, _, _) returned assessed { assessed == row }
+    }
 
     // Readings go on being saved during a long report.
     if not tasks.yield_now() { fail Rejection.stopping }
@@ -66,6 +76,15 @@ fn Day.row(self, job: Name, shift: Shift) -> JobRow {
       and exposure.is_main_source(result.main_source, saved_minutes(@state, stays), @criterion)
   }
 
+  // Its verdict and its counts of minutes are those of the assessment.
+  claim if succeeds {
+    any Day.assess(_, assessed_shift) returned assessed {
+      assessed_shift == shift
+        and result.verdict == assessed.verdict
+        and result.total == assessed.total
+    }
+  }
+
   assessed = @assess(shift)
   JobRow {
     job,
@@ -76,6 +95,11 @@ fn Day.row(self, job: Name, shift: Shift) -> JobRow {
 }
 
 pub fn Day.job_report(self, job: Name) -> List<Text> {
+  claim before Day.section(_, _, shown, figures) {
+    @state.shift_on(job, @date) == shown
+      and any Day.assess(_, shift) returned assessed { shift == shown and assessed == figures }
+  }
+
   shift = @state.shift_on(job, @date) else fail Rejection.no_shift
   [@heading()] + @section("rota", shift, @assess(shift))
 }
@@ -83,6 +107,11 @@ pub fn Day.job_report(self, job: Name) -> List<Text> {
 // Compares a job's shift with a proposed one, on the same readings.
 pub fn Day.what_if(self, job: Name, proposed: Shift) -> List<Text> {
   claim saved_state.Database.change never called
+
+  // Each shift is shown with its own assessment, and not the other's.
+  claim before Day.section(_, _, shown, figures) {
+    any Day.assess(_, shift) returned assessed { shift == shown and assessed == figures }
+  }
 
   current = @state.shift_on(job, @date) else fail Rejection.no_shift
   before = @assess(current)
