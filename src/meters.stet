@@ -77,7 +77,10 @@ fn answer(datagram: [u8], meters: config.Tokens) -> Text? {
 }
 
 fn save(area: Name, reading: Reading) {
-  claim if succeeds { saved_state.Database.change returned _ }
+  claim if succeeds {
+    saved_state.Database.change returned _ and State.record returned _
+  }
+
   claim before State.record(_, place, recorded) { place == area and recorded == reading }
 
   database.change(rules.no_caller(), (state, _) => state.record(area, reading))

@@ -85,6 +85,16 @@ fn respond(request: Request, clocks: Zone) -> List<Text> {
     saved_state.Database.change never called
   }
 
+  // What's confirmed is the change that was asked for.
+  claim if succeeds {
+    match request {
+      :set_criterion(criterion) => State.set_criterion(criterion: criterion) returned _
+      :set_rota(job, from, rota) => State.set_rota(job: job, from: from, rota: rota) returned _
+      :drop_rota(job, from) => State.drop_rota(job: job, from: from) returned _
+      else => true
+    }
+  }
+
   match request {
     :set_criterion(criterion) => save(state => state.set_criterion(criterion))
     :show_criterion => [database.state().chosen_criterion().description()]
