@@ -7,6 +7,16 @@
   microphone? The brief doesn't say so, and a saved reading stays for good.
 - Can an area have several meters? If they stood in for each other, a quiet one could hide that a
   loud one had failed. So an area is what one meter hears, and a large hall is several areas.
+- When the clocks go back, which 01:30 does a move in mid-shift mean? It's taken as the first. So in
+  London on 2024-10-26, `22:00 press 01:30 office 06:00`, at 88 dB and 50 dB under `LIMIT 85 3`, is
+  `within` at 87.6%, though the second would be over 112%. Such a shift could be called `unknown`.
+- Should a reading be refused until its last second has passed? A meter's clock may be a minute fast,
+  so a job can be called `within` up to a minute before its shift ends. Refusing would leave gaps
+  from any meter that's a little fast.
+- Should a meter's reply name the area, level and status too? `OK 600 60` is the same for every
+  reading of those seconds. A sender with two in flight on one socket, such as a gateway or a meter
+  that's correcting itself, could take one's reply for the other's and never resend an overload.
+  README.md tells senders to avoid that, since a longer reply could break meters that are in use.
 
 ## Rules that must always hold
 1. A job is never called within the limit if a minute of its shift went unmeasured, if a meter was
@@ -26,7 +36,8 @@
 - An overload marks every minute that its reading touches. Such a minute still counts as measured if
   all its seconds were heard, and its levels still add to the dose.
 - The seconds that were heard in an unmeasured minute add to the dose.
-- A rota may name an area that has no meter. Its minutes are unmeasured, as are those still to come.
+- A rota may name an area that has no meter. Its minutes are unmeasured, as are those that end more
+  than a minute from now.
 - There's no default limit, so reports are refused until one is chosen. A new limit or exchange rate
   applies to every day's report, past ones included, and so does a new `--zone`.
 - A rota applies on every day of the week, until the job's next one. A job that's off, or has no rota

@@ -2,7 +2,7 @@
 A server that works out each job's daily noise dose. Meters send sound levels by UDP, and a hygienist connects by TCP to set the limit and the rotas, read reports and try out changes.
 
 ## Try it
-Build it with `stet build`, and start it. Each meter has a token, which names its area. Use random tokens of 16 bytes or more.
+Build it with `stet build`, and start it. Each meter has a token, which names its area. Use random tokens of 16 to 400 bytes, with no spaces.
 
 ```sh
 HYGIENISTS=ann:change-me-hygienist METERS=press:change-me-press-meter,packing:change-me-packing-meter \
@@ -70,7 +70,9 @@ The last three columns count minutes. A minute is measured only if readings cove
 ## Meters
 A datagram is one reading, `TOKEN START SECONDS LEVEL STATUS`. START is in Unix seconds, SECONDS is 1 to 60, LEVEL is 0 to 200 dB with one decimal place at most, and STATUS is `ok` or `overload`. The level is taken as steady for those seconds, so where noise varies, send one each second.
 
-The reply is `OK START SECONDS` once the reading is on disk. Send it again if there's no reply, or if that's `ERR down START SECONDS`. Readings may come late, twice or in any order. `ERR future START SECONDS` means that it ends over a minute ahead of the server's clock, and `ERR bad` that it's malformed. A wrong token gets no reply.
+The reply is `OK START SECONDS` once the reading is on disk. Send it again if there's no reply, or if that's `ERR down START SECONDS`. Readings may come late, twice or in any order. `ERR future START SECONDS` means that it ends over a minute ahead of the server's clock, and `ERR bad` that it's malformed. A wrong token gets no reply, and nor does a datagram of over 512 bytes.
+
+A reply names only the seconds. So to send two readings for the same seconds, as a gateway for several meters does, use a separate socket for each.
 
 ## Commands
 A request is one line. Its reply is any number of lines and then `OK`, or else `ERR name: explanation`. A wrong token or an unknown command closes the connection.
@@ -103,8 +105,9 @@ The proofs take the store and the time zone library at their word, and a claim a
 - The verdict is `within` only if the shift has a minute, every second was heard and no minute was overloaded. It's `over` exactly when the dose is above 100%, and `unknown` only if there was a gap, an overload or no minute at all.
 - Each minute is counted once, as measured or unmeasured, and the dose is the sum of its seconds' doses.
 - Each area in which the job spent a minute is listed once, even if nothing was heard there, with the dose and the three counts of its own minutes. The doses add up to the total, and go from largest to smallest.
-- A job's row in REPORT has that dose, and is `within` or `over` only as above. Its main source is an area that no other exceeds, and there's one unless the dose is zero.
-- REPORT has a row for each job that was found to have a shift, or else is refused. Finding the jobs and their shifts is only tested.
+- A job's row in REPORT has that verdict, dose and counts. Its main source is an area that no other exceeds, and there's one unless the dose is zero.
+- REPORT has a row for each job that was found to have a shift, or else is refused. Its rows share one limit and one set of rotas. Finding the jobs and their shifts is only tested.
+- JOB and WHATIF show each shift with its own assessment.
 
 **The formula**
 - Eight hours at the limit is exactly 100%. From the limit up, a rise by the exchange rate doubles a second's dose. At any level, a louder second adds at least as much as a quieter one.
@@ -112,15 +115,16 @@ The proofs take the store and the time zone library at their word, and a claim a
 
 **Access and changes**
 - Commands are served only after a token was accepted, and nothing else can read the saved data for a reply or set the limit or a rota.
-- A datagram gets a reply only if its token was accepted. A reading is saved only from a datagram, and under the area that its token names.
-- A reading, a limit or a rota is confirmed only after the store said that its change was saved. No other command changes anything, WHATIF included. Setting or dropping a rota leaves the other rotas, the limit and the readings alone.
+- A reply to a datagram is made only if its token was accepted. A reading is saved only from a datagram, and under the area that its token names.
+- A reading, a limit or a rota is confirmed only after the store said that this very change was saved. No other command changes anything, WHATIF included. Setting or dropping a rota leaves the other rotas, the limit and the readings alone.
 
 ## What's only tested
 - The formula's other values, which are compared with floating point at every level and exchange rate, for three limits.
-- Parsing, and that a request is carried out with the values that were parsed. Refusing a reading from the future.
+- Parsing, and that the reading or report is the one that was parsed. Refusing a reading from the future.
+- Sending the replies: that a refused or failed command gets `ERR` and not `OK`, and that a stranger's datagram goes unanswered.
 - Finding the jobs and the rota that's in force on a day, which are compared with a plain list, and using the limit that's chosen now.
 - Times that the clocks skip, at every jump of every zone from 2000 to 2039.
 - Laying out reports, including shares, `8h_dB`, the order of jobs and WHATIF's figure. test/full_size.py compares a report of 1,000 jobs from the built server with a plain model.
-- That confirmed readings survive crashes, power failures and a bad disk, and that the limit and rotas survive a power failure. That a report fails if its readings can't be read.
+- That confirmed readings survive crashes, power failures and a bad disk, and that the limit and rotas survive a power failure. That a report fails if its readings can't be read, and that it's finished if the server is only busy or the store is rewriting its files.
 - That a meter's token isn't taken for a hygienist's, or the other way round. That replies to meters and strangers don't depend on what's saved, and that no token is logged or saved.
 - That a report which a shutdown cuts short gets `ERR stopping` and none of its rows, which test/shutdown.py checks on the built server.
