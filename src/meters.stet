@@ -83,7 +83,10 @@ fn save(area: Name, reading: Reading) {
 
   claim before State.record(_, place, recorded) { place == area and recorded == reading }
 
-  database.change(rules.no_caller(), (state, _) => state.record(area, reading))
+  // The store ends the task if it can't read the minute, and this makes a failure of that.
+  tasks.isolated(
+    () => database.change(rules.no_caller(), (state, _) => state.record(area, reading))
+  )
 }
 
 // The last word is required, so that a datagram that's cut short can't lose its overload.

@@ -65,7 +65,9 @@ fn save_jobs(count: Int) {
 
 fn hear_another_day(start: UnixSecond) {
   reading = Reading { start, seconds: 60, level: 900, overloaded: false }
-  database.change(rules.no_caller(), (state, _) => state.record("press", reading))
+  tasks.isolated(() => {  // as in meters.save
+    database.change(rules.no_caller(), (state, _) => state.record("press", reading))
+  })
 }
 
 // Stands for other callers' work, which takes a second whenever it gets its turn.
