@@ -68,9 +68,9 @@ pub fn Day.summary(self) -> List<Text> {
 
 // A job's line in the day's report has the verdict, dose and main source of the saved readings.
 fn Day.row(self, job: Name, shift: Shift) -> JobRow {
+  claim if succeeds { result.job == job }
   claim if succeeds and calendar.stays(shift, @date, @clocks) returns stays {
-    result.job == job
-      and result.total.dose == exposure.dose_of(saved_minutes(@state, stays), @criterion)
+    result.total.dose == exposure.dose_of(saved_minutes(@state, stays), @criterion)
       and (result.verdict is :over) == (result.total.dose > full_dose)
       and (result.verdict is not :within or is_all_heard(@state, stays))
       and exposure.is_main_source(result.main_source, saved_minutes(@state, stays), @criterion)
