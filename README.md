@@ -125,6 +125,6 @@ The proofs take the store and the time zone library at their word, and a claim a
 - Finding the jobs and the rota that's in force on a day, which are compared with a plain list, and using the limit that's chosen now.
 - Times that the clocks skip, at every jump of every zone from 2000 to 2039.
 - Laying out reports, including shares, `8h_dB`, the order of jobs and WHATIF's figure. test/full_size.py compares a report of 1,000 jobs from the built server with a plain model.
-- That confirmed readings survive crashes, power failures and a bad disk, and that the limit and rotas survive a power failure. That a report fails if its readings can't be read, and that it's finished if the server is only busy or the store is rewriting its files.
+- That confirmed readings survive crashes, power failures and a bad disk, and that the limit and rotas survive a power failure. That a report fails, and a meter gets `ERR down`, if saved readings can't be read. That a report is finished if the server is only busy or the store is rewriting its files.
 - That a meter's token isn't taken for a hygienist's, or the other way round. That replies to meters and strangers don't depend on what's saved, and that no token is logged or saved.
 - That a report which a shutdown cuts short gets `ERR stopping` and none of its rows, which test/shutdown.py checks on the built server.
