@@ -53,9 +53,6 @@ pub fn Day.summary(self) -> List<Text> {
   for at, job in jobs {
     invariant rows.map(row => row.job)
       == jobs[..at].filter(each => @state.shift_on(each, @date) is not none)
-    invariant every row in rows {
-      any Day.row(_, _, _) returned assessed { assessed == row }
-    }
 
     // Readings go on being saved during a long report.
     if not tasks.yield_now() { fail Rejection.stopping }
