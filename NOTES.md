@@ -1,22 +1,7 @@
 # Notes
 
 ## Open questions
-- Should quiet sound be left out of a dose? Some regulators ignore levels under 80 dB. The brief
-  names only a limit and an exchange rate, so every level counts, which can only raise a dose.
-- Should the hygienist be able to strike out a reading, such as one taken with a calibrator on the
-  microphone? The brief doesn't say so, and a saved reading stays for good.
-- Can an area have several meters? If they stood in for each other, a quiet one could hide that a
-  loud one had failed. So an area is what one meter hears, and a large hall is several areas.
-- When the clocks go back, which 01:30 does a move in mid-shift mean? It's taken as the first. So in
-  London on 2024-10-26, `22:00 press 01:30 office 06:00`, at 88 dB and 50 dB under `LIMIT 85 3`, is
-  `within` at 87.6%, though the second would be over 112%. Such a shift could be called `unknown`.
-- Should a reading be refused until its last second has passed? A meter's clock may be a minute fast,
-  so a job can be called `within` up to a minute before its shift ends. Refusing would leave gaps
-  from any meter that's a little fast.
-- Should a meter's reply name the area, level and status too? `OK 600 60` is the same for every
-  reading of those seconds. A sender with two in flight on one socket, such as a gateway or a meter
-  that's correcting itself, could take one's reply for the other's and never resend an overload.
-  README.md tells senders to avoid that, since a longer reply could break meters that are in use.
+None.
 
 ## Rules that must always hold
 1. A job is never called within the limit if a minute of its shift went unmeasured, if a meter was
@@ -29,8 +14,19 @@
    overload.
 6. What the server has confirmed is never lost, and trying out a rota changes nothing.
 7. Only a hygienist can see or change rotas and the limit, and only an area's meter can speak for it.
+8. A week's dose and minutes come from exactly the days that JOB would show, each counted once, and
+   its areas add up to its total.
+9. A week is never called within the limit if any of its shifts had an unmeasured or overloaded
+   minute, or no minute at all.
+10. A quiet week never hides a loud day: every day that's over the limit is counted in `days_over`.
 
 ## Other rules
+- Every level counts toward a dose, however quiet.
+- A reading can't be struck out.
+- An area is what one meter hears, so a large hall is several areas.
+- A meter's clock may be a minute fast, so a job can be called `within` up to a minute before its
+  shift ends.
+- A meter's reply names only the reading's seconds, and not its area, level or status.
 - Where readings cover the same second, the louder counts. If METERS gives an area two tokens, as
   while one is being replaced, they count as one meter.
 - An overload marks every minute that its reading touches. Such a minute still counts as measured if
@@ -40,20 +36,32 @@
   than a minute from now.
 - There's no default limit, so reports are refused until one is chosen. A new limit or exchange rate
   applies to every day's report, past ones included, and so does a new `--zone`.
-- A rota applies on every day of the week, until the job's next one. A job that's off, or has no rota
-  yet, is left out of REPORT, and JOB and WHATIF refuse it.
+- A rota is a pattern of 1 to 56 days, which begins on the rota's date and repeats by calendar days
+  until the job's next rota. A single shift, or `off`, is a pattern of one day.
+- A job that's off on a day, or has no rota yet, is left out of REPORT, and JOB and WHATIF refuse it.
+- A count is digits and then `x`, and is shown without leading zeros. A count with nothing after it is
+  an empty part. A pattern with several faults is refused for the first, and no pattern at all gets
+  `ERR shift`.
 - Each time in a shift is the next one that the clock shows, so `06:00 press 06:00` lasts 24 hours.
   A shift can't be longer than that by the clock.
 - When the clocks change, a shift has the minutes that really passed. A skipped time means the moment
-  of the jump. A repeated time means its first showing, except at the end of a shift.
+  of the jump. A repeated time means its first showing, even in mid-shift, except at the end of a
+  shift.
 - A shift that the clocks skip altogether has no minutes. Its verdict is `unknown`, and WHATIF gives
-  no figure for a change to or from it.
+  no figure for a change to or from it. In a week it counts as a shift, marks the total `>=`, and
+  leaves WEEK WHATIF with no figure for the change.
 - Time zones' rules are built in, so a change in the law needs a new build.
-- Areas with equal doses are listed in the rota's order.
+- A week is the seven days from any date. Each shift that begins in it counts whole, so a minute in
+  which two shifts overlap counts in both. Its dose is the sum of its days' exact doses, divided by five.
+- Areas with equal doses are listed in the rota's order. In a week that's the order first visited,
+  going through one day's shift before the next, even if they overlap.
 - WHATIF gives a figure for the change only if both shifts are fully measured with no overload. It's
   the difference between the two doses as they're shown.
-- REPORT uses the limit and the rotas as they were when it began. Each job's row counts the readings
-  that were saved by its turn, so one that arrives meanwhile may be in some rows and not in others.
+- A report uses the limit and the rotas as they were when it began. In REPORT and WEEK REPORT, each
+  job's row counts the readings that were saved by its turn, so one that arrives meanwhile may be in
+  some rows and not in others.
+- A week that runs past the year 9999 gets `ERR far` even if nobody works in it, and so does one with
+  a shift that would end after that year.
 - A shutdown gives reports under four seconds to finish. One that's cut short gets `ERR stopping`, and
   none of its rows.
 - Readings are kept for good, and an old one is accepted at any time.

@@ -88,7 +88,7 @@ A request is one line. Its reply is any number of lines and then `OK`, or else `
 | `JOB job date` | Shows one job's dose, area by area. |
 | `WHATIF job date shift` | Compares the job's shift with a proposed one on that day's readings, and saves nothing. |
 
-A shift is local times and areas in turn, as in `22:00 press 02:00 packing 06:00`, and belongs to the date on which it begins. A name is 1 to 32 of a-z, 0-9, `-` and `_`. Nothing is encrypted, so keep both ports on a network that you trust.
+A shift is local times and areas in turn, as in `22:00 press 02:00 packing 06:00`, and belongs to the date on which it begins. When the clocks go back, a time that they show twice means its first showing, even in mid-shift, but at the end of a shift it means the second. A name is 1 to 32 of a-z, 0-9, `-` and `_`. Nothing is encrypted, so keep both ports on a network that you trust.
 
 ## What's proved
 The proofs take the store and the time zone library at their word, and a claim about a result covers the calls that return.
