@@ -81,14 +81,18 @@ A request is one line. Its reply is any number of lines and then `OK`, or else `
 |-|-|
 | `AUTH token` | Signs in. It has to come first. |
 | `LIMIT 85 3` | Sets the level that's allowed for eight hours (60 to 120 dB) and the exchange rate (2 to 10 dB). `LIMIT` alone shows them. |
-| `ROTA job date shift` | Sets the job's shift for every day from that date until its next rota. The shift may be `off`. |
+| `ROTA job date pattern` | Sets the job's pattern, which begins on that date and repeats until its next rota. |
 | `DROP job date` | Removes the rota that begins on that date. |
 | `JOBS`, `ROTAS job` | List the jobs, or one job's rotas. |
 | `REPORT date` | Shows each job's verdict, dose and main source, with the most urgent first. |
 | `JOB job date` | Shows one job's dose, area by area. |
 | `WHATIF job date shift` | Compares the job's shift with a proposed one on that day's readings, and saves nothing. |
 
-A shift is local times and areas in turn, as in `22:00 press 02:00 packing 06:00`, and belongs to the date on which it begins. When the clocks go back, a time that they show twice means its first showing, even in mid-shift, but at the end of a shift it means the second. A name is 1 to 32 of a-z, 0-9, `-` and `_`. Nothing is encrypted, so keep both ports on a network that you trust.
+A shift is local times and areas in turn, as in `22:00 press 02:00 packing 06:00`, and belongs to the date on which it begins. When the clocks go back, a time that they show twice means its first showing, even in mid-shift, but at the end of a shift it means the second.
+
+A pattern is parts separated by the word `/`, as in `5x 06:00 press 14:00 / 2x off`. A part is a shift or `off`, for one day, or for several if it begins with a count. A pattern has 1 to 56 days, so a shift by itself applies every day.
+
+A name is 1 to 32 of a-z, 0-9, `-` and `_`. Nothing is encrypted, so keep both ports on a network that you trust.
 
 ## What's proved
 The proofs take the store and the time zone library at their word, and a claim about a result covers the calls that return.

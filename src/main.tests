@@ -230,6 +230,26 @@ test "a day is assessed by the rota that was in force on it" {
   })
 }
 
+test "each kind of report uses the day's part of a pattern, which survives a power failure" {
+  with_server(() => {
+    set_up_fitter()
+    pattern = "2x 06:00 yard 14:00 / 23:50 weld 00:10 / 2x off"
+    expect ask("ROTA welder 2026-12-28 {pattern}") == ["OK"]
+    power_loss()
+    start([])
+    sign_in("bo")
+
+    expect send("bo", "ROTAS welder") == "2026-12-28 {pattern}\nOK"
+    expect send("bo", "JOB welder 2027-01-03").contains("rota 06:00 yard 14:00\nverdict unknown")
+    expect send("bo", "JOB welder 2027-01-04").contains("rota 23:50 weld 00:10\nverdict within")
+    expect send("bo", "REPORT 2027-01-04").contains("welder  within")
+    expect not send("bo", "REPORT 2027-01-05").contains("welder")
+    expect send("bo", "WHATIF welder 2027-01-04 23:50 weld 00:00").contains("change -16.7%")
+    expect send("bo", "WHATIF welder 2027-01-05 23:50 weld 00:00").starts_with("ERR no_shift")
+    expect send("bo", "WHATIF welder 2027-01-04 2x 23:50 weld 00:00").starts_with("ERR shift")
+  })
+}
+
 test "a shift that the clocks skip isn't called within the limit, or a gain" {
   with_server(() => {
     // Paris goes from 02:00 to 03:00 on that night.

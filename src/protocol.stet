@@ -28,9 +28,8 @@ pub fn parse(line: [u8]) -> Request fails Rejection {
   match words {
     ["LIMIT", limit, rate] => :set_criterion(parse_criterion(limit, rate) else fail :limit)
     ["LIMIT"] => :show_criterion
-    ["ROTA", job, from, "off"] => :set_rota(parse_name(job), parse_date(from), :off)
     ["ROTA", job, from, ..] =>
-      :set_rota(parse_name(job), parse_date(from), :works(rota.parse_shift(words[3..])))
+      :set_rota(parse_name(job), parse_date(from), rota.parse_rota(words[3..]))
     ["DROP", job, from] => :drop_rota(parse_name(job), parse_date(from))
     ["JOBS"] => :list_jobs
     ["ROTAS", job] => :list_rotas(parse_name(job))

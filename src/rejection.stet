@@ -8,6 +8,7 @@ pub table Rejection | explanation: Str {
   far               | "that shift would end after the year 9999"
   shift             | "a shift is times and areas in turn, as in 06:00 press 10:00 packing 14:00"
   long              | "a shift lasts 24 hours at most, so check the order of its times"
+  pattern           | "a pattern has 1 to 56 days and no empty part, as in 5x 06:00 press 14:00 / 2x off"
   limit             | "a limit is 60 to 120 dB and an exchange rate is 2 to 10 dB, to one decimal place"
   no_limit          | "choose a limit and an exchange rate first, as in LIMIT 85 3"
   no_shift          | "that job has no shift that begins on that date"

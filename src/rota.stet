@@ -1,4 +1,4 @@
-// A rota says where a job spends its shift, by the factory's clocks.
+// A rota says which days a job works and where it spends each shift, by the factory's clocks.
 import time
 import ./names { Name }
 import ./rejection { Rejection }
@@ -17,7 +17,71 @@ pub data Shift { start: ClockTime, stints: List<Stint> } where not stints.is_emp
 // In minutes, by the clock.
 pub spec fn Shift.length(self) -> Int { @stints.sum(stint => stint.minutes) }
 
-pub type Rota = off | works(Shift)
+const max_pattern_days = 56
+
+pub type PartLength = Int where 1 <= it <= max_pattern_days
+
+// Days in a row that have the same shift, or are off.
+pub data Part { days: PartLength, shift: Shift? }
+
+pub data Pattern { parts: List<Part> } where 1 <= parts.sum(part => part.days) <= max_pattern_days
+
+// A pattern of one day is kept as `off` or `works`, which is how rotas have always been saved.
+pub type Rota = off | works(Shift) | repeats(Pattern)
+
+// The shift that begins some days after the rota does, unless that day is off.
+pub fn Rota.shift_after(self, days: Int) -> Shift? {
+  require days >= 0
+
+  match self {
+    :off => none
+    :works(shift) => shift
+    :repeats(pattern) => pattern.shift_after(days)
+  }
+}
+
+fn Pattern.shift_after(self, days: Int) -> Shift? {
+  require days >= 0
+
+  var left = days % @parts.sum(part => part.days)
+  for part in @parts {
+    if left < part.days { return part.shift }
+    left -= part.days
+  }
+
+  panic("each day of a pattern is in some part")
+}
+
+// ## Reading a rota
+
+// Reads parts with a "/" between them, as in "4x 22:00 packing 06:00 / 4x off".
+pub fn parse_rota(words: [Str]) -> Rota fails Rejection {
+  if words.is_empty() { fail :shift }
+  var parts = List<Part>(), days = 0
+  for part_words in words.split_where(word => word == "/") {
+    part = parse_part(part_words)
+    days += part.days
+    if days > max_pattern_days { fail :pattern }
+    parts.push(part)
+  }
+
+  if days > 1 { return :repeats(Pattern { parts }) }
+  if parts[0].shift is some(shift) { :works(shift) } else { :off }
+}
+
+fn parse_part(words: [Str]) -> Part fails Rejection {
+  count = parse_count(words.first() else fail :pattern)
+  days = PartLength.of(count else 1) else fail :pattern
+  work = if count is none { words } else { words[1..] }
+  match work {
+    [] => fail :pattern
+    ["off"] => Part { days, shift: none }
+    else => Part { days, shift: parse_shift(work) }
+  }
+}
+
+// Reads a word such as "4x". A number that's too large for an Int is still a count, and a bad one.
+fn parse_count(word: Str) -> Int? { (try word.strip_suffix("x")).bytes.parse_size_clamped() }
 
 // Reads times and areas in turn, as in "22:00 press 02:00 packing 06:00". Each time means the next
 // one that the clock shows after the time before it.
@@ -45,18 +109,31 @@ fn parse_time(word: Str) -> ClockTime? {
   parsed.hour * 60 + parsed.minute
 }
 
-fn time_text(after_midnight: Int) -> Text {
-  "{(after_midnight / 60 % 24).zero_pad(2)}:{(after_midnight % 60).zero_pad(2)}"
+// ## Writing a rota, as a hygienist does
+
+pub fn Rota.words(self) -> Text {
+  match self {
+    :off => "off"
+    :works(shift) => shift.words()
+    :repeats(pattern) => pattern.parts.map(part => part.words()).join(" / ")
+  }
 }
 
-// The rota as a hygienist writes it.
-pub fn Rota.words(self) -> Text {
-  :works(shift) = self else return "off"
-  var text = time_text(shift.start), until: Int = shift.start
-  for stint in shift.stints {
+fn Part.words(self) -> Text {
+  work: Text = if @shift is some(shift) { shift.words() } else { "off" }
+  if @days == 1 { work } else { "{@days}x {work}" }
+}
+
+fn Shift.words(self) -> Text {
+  var text = time_text(@start), until: Int = @start
+  for stint in @stints {
     until += stint.minutes
     text.add(" {stint.area} {time_text(until)}")
   }
 
   text
+}
+
+fn time_text(after_midnight: Int) -> Text {
+  "{(after_midnight / 60 % 24).zero_pad(2)}:{(after_midnight % 60).zero_pad(2)}"
 }

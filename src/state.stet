@@ -63,8 +63,9 @@ pub fn State.rotas_of(self, job: Name) -> List<(Date, Rota)> {
 
 // The shift that a job begins on a date, unless it's off or has no rota yet.
 pub fn State.shift_on(self, job: Name, date: Date) -> Shift? {
-  latest = @rotas.all().under(job).through((job, date)).reversed().limit(1).values()
-  if latest.first() is some(:works(shift)) { shift } else { none }
+  latest = @rotas.all().under(job).through((job, date)).reversed().limit(1)
+  (from, in_force) = try latest.map(row => (row.key().1, row.value())).first()
+  in_force.shift_after(date.day_number() - from.day_number())
 }
 
 spec fn State.differs_only_in_rota(self, was: State, job: Name, from: Date) -> Bool {

@@ -78,6 +78,25 @@ test "a day's rota agrees with a plain list" (edits: List<(JobIndex, DateIndex, 
   }
 }
 
+test "a pattern begins on its rota's date, and repeats until the next rota" (begins: DateIndex) {
+  var state = State {}
+  from = few_dates[begins]
+  after = from.plus_days(200) else panic("it's before December 9999")
+  state.set_rota("press", from, rota.parse_rota(["2x", "06:00", "yard", "07:00", "/", "3x", "off"]))
+  state.set_rota("press", after, rota.parse_rota(["off", "/", "22:00", "yard", "23:00"]))
+
+  for offset in -5..300 {
+    expected: Int? = match offset {
+      0..=199 if offset % 5 < 2 => 6 * 60
+      200..=299 if offset % 2 == 1 => 22 * 60
+      else => none
+    }
+
+    date = from.plus_days(offset) else panic("it's before December 9999")
+    expect state.shift_on("press", date)?.start == expected
+  }
+}
+
 test "a reading that spans two minutes is split between them, in its own area" {
   var state = State {}
   state.record("press", Reading { start: 650, seconds: 15, level: 900, overloaded: true })

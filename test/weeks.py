@@ -1,0 +1,122 @@
+#!/usr/bin/env python3
+"""Runs the owner's cases for patterns and weeks on the built server. They go on from one another, and
+need more readings than a scenario test can send in good time."""
+import calendar
+import os
+import socket
+import subprocess
+
+PORT = int(os.environ["PORT"])
+MONDAY = calendar.timegm((2024, 1, 8, 0, 0, 0))
+DAY = 24 * 60 * 60
+
+
+def token(name):
+    return f"{name}-0123456789abcdef"
+
+
+class Server:
+    def start(self):
+        address = f"127.0.0.1:{PORT}"
+        meters = f"press:{token('press')},packing:{token('packing')}"
+        self.process = subprocess.Popen(
+            [os.environ["PROGRAM"], "--listen", address, "--meters", address, "--zone", "Europe/London"],
+            env={**os.environ, "HYGIENISTS": f"ann:{token('ann')}", "METERS": meters},
+            stdout=subprocess.PIPE,
+        )
+        assert self.process.stdout.readline().startswith(b"listening")
+        self.stream = socket.create_connection(("127.0.0.1", PORT), timeout=60).makefile("rw")
+        self.expect(f"AUTH {token('ann')}", "OK\n")
+
+    def stop(self):
+        self.process.kill()
+        self.process.wait()
+
+    def ask(self, request):
+        print(request, file=self.stream, flush=True)
+        reply = ""
+        for line in self.stream:
+            reply += line
+            if line.startswith(("OK", "ERR")):
+                return reply
+        raise AssertionError("the server hung up")
+
+    def rows(self, request):
+        """The reply's lines, without their padding."""
+        return [" ".join(line.split()) for line in self.ask(request).splitlines()]
+
+    def expect(self, request, expected):
+        reply = self.ask(request)
+        assert reply == expected, f"{request}\n{reply}"
+
+    def expect_refusal(self, request, name):
+        reply = self.ask(request)
+        assert reply.startswith(f"ERR {name}: "), f"{request}\n{reply}"
+
+
+def hear(area, starts, seconds, level_and_status):
+    """Sends a reading for each start, in batches, and repeats each until it's confirmed."""
+    with socket.socket(type=socket.SOCK_DGRAM) as meter:
+        meter.settimeout(2)
+        meter.connect(("127.0.0.1", PORT))
+        for at in range(0, len(starts), 100):
+            waiting = {f"{start} {seconds}" for start in starts[at : at + 100]}
+            for _ in range(30):
+                for span in waiting:
+                    meter.send(f"{token(area)} {span} {level_and_status}".encode())
+                try:
+                    while waiting:
+                        waiting.discard(meter.recv(512).decode().removeprefix("OK ").strip())
+                    break
+                except socket.timeout:
+                    pass
+            assert not waiting, "a reading was never confirmed"
+
+
+def set_patterns(server):
+    for rota in [
+        "setter 2024-01-08 06:00 press 10:00 packing 14:00 / 4x 06:00 packing 14:00 / 2x off",
+        "loader 2024-01-08 6x 06:00 press 08:00 / off",
+        "night 2024-01-03 4x 22:00 packing 06:00 / 4x off",
+        "driver 2024-01-08 4x 06:00 packing 14:00 / 06:00 packing 13:00 yard 14:00 / 2x off",
+    ]:
+        server.expect(f"ROTA {rota}", "OK\n")
+    server.expect("ROTAS night", "2024-01-03 4x 22:00 packing 06:00 / 4x off\nOK\n")
+    assert server.rows("REPORT 2024-01-13")[2:] == [
+        "loader within press 100.0% 100.0% 85.0 120 0 0",
+        "night within packing 100.0% 25.0% 79.0 480 0 0",
+        "OK",
+    ]
+    server.expect_refusal("JOB night 2024-01-10", "no_shift")
+    rows = server.rows("JOB setter 2024-01-15")
+    assert "verdict over" in rows and "TOTAL 212.5% 88.3 480 0 0" in rows, rows
+
+
+def refuse_bad_patterns(server):
+    before = server.ask("JOBS"), server.ask("ROTAS setter")
+    for job in ["setter", "spare"]:
+        for pattern in ["0x off", "57x off", "50x off / 7x 06:00 press 14:00", "off /", "off / / off"]:
+            server.expect_refusal(f"ROTA {job} 2024-01-08 {pattern}", "pattern")
+        server.expect_refusal(f"ROTA {job} 2024-01-08 off / 06:00 press", "shift")
+    assert (server.ask("JOBS"), server.ask("ROTAS setter")) == before
+
+    server.expect("ROTA spare 2024-01-08 1x 06:00 press 14:00 / 55x off", "OK\n")
+    server.expect("ROTAS spare", "2024-01-08 06:00 press 14:00 / 55x off\nOK\n")
+
+
+def main():
+    server = Server()
+    server.start()
+    try:
+        server.expect("LIMIT 85 3", "OK\n")
+        minutes = range(MONDAY, MONDAY + 8 * DAY, 60)
+        hear("press", minutes, 60, "91 ok")
+        hear("packing", minutes, 60, "79 ok")
+
+        set_patterns(server)
+        refuse_bad_patterns(server)
+    finally:
+        server.stop()
+
+
+main()
