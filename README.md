@@ -67,6 +67,9 @@ The last three columns count minutes. A minute is measured only if readings cove
 | `within` | It's 100% or less, every minute was measured, and none was overloaded. |
 | `unknown` | It's 100% or less, but some minute was unmeasured or overloaded, or the clocks skipped the whole shift. |
 
+## Reading a week
+A week is the seven days from any date, and every shift that begins in it counts whole. Its `dose` is the sum of its days' doses divided by five, so 40 hours at the limit is 100%, and `40h_dB` is the steady level that would give it in 40 hours. It's `over` above 100%. Otherwise it's `within` only if every shift has a minute and none has an unmeasured or overloaded one. A figure is marked `>=` if any day's figure in it is.
+
 ## Meters
 A datagram is one reading, `TOKEN START SECONDS LEVEL STATUS`. START is in Unix seconds, SECONDS is 1 to 60, LEVEL is 0 to 200 dB with one decimal place at most, and STATUS is `ok` or `overload`. The level is taken as steady for those seconds, so where noise varies, send one each second.
 
@@ -87,6 +90,7 @@ A request is one line. Its reply is any number of lines and then `OK`, or else `
 | `REPORT date` | Shows each job's verdict, dose and main source, with the most urgent first. |
 | `JOB job date` | Shows one job's dose, area by area. |
 | `WHATIF job date shift` | Compares the job's shift with a proposed one on that day's readings, and saves nothing. |
+| `WEEK JOB job date` | Shows one job's week from that date, day by day and then area by area. |
 
 A shift is local times and areas in turn, as in `22:00 press 02:00 packing 06:00`, and belongs to the date on which it begins. When the clocks go back, a time that they show twice means its first showing, even in mid-shift, but at the end of a shift it means the second.
 

@@ -7,7 +7,7 @@
 // and eight hours at the limit is exactly 100%.
 import ./decibels { Level }
 
-// These are in tenths of a decibel. They reach well past the usual choices, and keep a day of the
+// These are in tenths of a decibel. They reach well past the usual choices, and keep a week of the
 // loudest sound within a Dose.
 pub type Limit = Int where 600 <= it <= 1_200
 pub type ExchangeRate = Int where 20 <= it <= 100
@@ -19,6 +19,18 @@ pub type Dose = i128
 
 const second_at_limit = 1_000_000_000
 pub const full_dose: Dose = 8 * 60 * 60 * second_at_limit
+
+// What a dose is judged over. A week's dose is the sum of its days' divided by five. It's kept as
+// the sum, and compared with five days' allowance, so that nothing is rounded until it's shown.
+pub table Period | working_days: Int {
+  day            | 1
+  week           | 5
+}
+
+pub fn Period.hours(self) -> Int { 8 * @working_days }
+
+// The dose that's 100%.
+pub fn Period.allowance(self) -> Dose { full_dose * @working_days }
 
 // What one second at a level adds to a dose. It's rounded up, in the worker's favor.
 pub fn Criterion.dose_per_second(self, level: Level) -> Dose {
@@ -95,6 +107,7 @@ fn is_in_order(parts: [[PartOfDoubling; 100]; 101]) -> Bool {
   }
 }
 
-pub fn Criterion.description(self) -> Text {
-  "limit {decibels.text(@limit)} dB for 8 hours, exchange rate {decibels.text(@exchange_rate)} dB"
+pub fn Criterion.description(self, period: Period) -> Text {
+  (limit, rate) = (decibels.text(@limit), decibels.text(@exchange_rate))
+  "limit {limit} dB for {period.hours()} hours, exchange rate {rate} dB"
 }

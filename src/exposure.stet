@@ -1,22 +1,33 @@
 // Adds up the minutes of a shift, and decides whether the job is within the limit.
-import ./dose { Criterion, Dose, full_dose }
+import ./dose { Criterion, Dose, full_dose, Period }
 import ./minutes { Minute }
 import ./names { Name }
 
 // Where the job was for one minute of its shift, and what that area's meter heard.
 pub data ShiftMinute { area: Name, heard: Minute }
 
-// The counts are of minutes. The dose includes the seconds that were heard in an unmeasured minute,
-// so with any that are unmeasured or overloaded, the real dose is at least this.
-pub data Tally { dose: Dose = 0, measured: Int = 0, unmeasured: Int = 0, overloaded: Int = 0 }
+// The first three counts are of minutes. The dose includes the seconds that were heard in an
+// unmeasured minute, so with any that are unmeasured or overloaded, the real dose is at least this.
+pub data Tally {
+  dose: Dose = 0,
+  measured: Int = 0,
+  unmeasured: Int = 0,
+  overloaded: Int = 0,
+  skipped_shifts: Int = 0,  // These have no minutes, since the clocks jumped over them.
+}
 
 pub data Source { area: Name, tally: Tally }
 
 // In order of urgency.
 pub type Verdict = over | unknown | within
 
-// The sources are the shift's areas, from the largest dose to the smallest.
-pub data Exposure { verdict: Verdict, total: Tally, sources: List<Source> }
+// A shift's or a week's.
+pub data Exposure {
+  verdict: Verdict,
+  total: Tally,
+  sources: List<Source>,     // its areas, from the largest dose to the smallest
+  as_visited: List<Source>,  // the same, in the order first visited
+}
 
 // ## What the claims mean
 
@@ -99,7 +110,8 @@ pub fn assess(shift: [ShiftMinute], criterion: Criterion) -> Exposure {
 
   claim is_main_source(result.main_source(), shift, criterion)
 
-  var total = Tally {}, by_area = Map<Name, Tally>()
+  var total = Tally { skipped_shifts: if shift.is_empty() { 1 } else { 0 } }
+  var by_area = Map<Name, Tally>()
   for at, minute in shift {
     invariant total.dose == dose_of(shift[..at], criterion)
     invariant total.measured == shift[..at].count(each => is_fully_heard(each.heard))
@@ -118,10 +130,15 @@ pub fn assess(shift: [ShiftMinute], criterion: Criterion) -> Exposure {
     by_area[minute.area] = (by_area.get(minute.area) else Tally {}).plus(tally)
   }
 
-  // The sort is stable, so areas with equal doses stay in the rota's order.
-  var sources = by_area.map((area, tally) => Source { area, tally })
-  sources.sort_by(source => -source.tally.dose)
-  Exposure { verdict: total.verdict(), total, sources }
+  judge(total, by_area, :day)
+}
+
+pub fn judge(total: Tally, by_area: Map<Name, Tally>, period: Period) -> Exposure {
+  as_visited = by_area.map((area, tally) => Source { area, tally })
+
+  // The sort is stable, so areas with equal doses stay in the order first visited.
+  sources = as_visited.sorted_by(source => -source.tally.dose)
+  Exposure { verdict: total.verdict(period), total, sources, as_visited }
 }
 
 // The area that contributes most, unless nothing was heard at all.
@@ -149,21 +166,22 @@ fn tally_minute(minute: Minute, criterion: Criterion) -> Tally {
   }
 }
 
-fn Tally.plus(self, other: Tally) -> Tally {
+pub fn Tally.plus(self, other: Tally) -> Tally {
   Tally {
     dose: @dose + other.dose,
     measured: @measured + other.measured,
     unmeasured: @unmeasured + other.unmeasured,
     overloaded: @overloaded + other.overloaded,
+    skipped_shifts: @skipped_shifts + other.skipped_shifts,
   }
 }
 
 // Whether the dose is the whole of it, and not just a lower bound. A shift that the clocks skipped
 // has no minutes, and says nothing about the time that was worked in its place.
-pub fn Tally.is_complete(self) -> Bool { @measured > 0 and @unmeasured == 0 and @overloaded == 0 }
+pub fn Tally.is_complete(self) -> Bool {
+  @measured > 0 and @unmeasured == 0 and @overloaded == 0 and @skipped_shifts == 0
+}
 
-pub fn Tally.has_no_minutes(self) -> Bool { @measured == 0 and @unmeasured == 0 }
-
-fn Tally.verdict(self) -> Verdict {
-  if @dose > full_dose { :over } else if @is_complete() { :within } else { :unknown }
+fn Tally.verdict(self, period: Period) -> Verdict {
+  if @dose > period.allowance() { :over } else if @is_complete() { :within } else { :unknown }
 }

@@ -1,45 +1,51 @@
 // Lays out exposures as lines of text.
 import unicode
 import ./decibels
-import ./dose { Criterion, Dose, full_dose }
+import ./dose { Criterion, Dose, full_dose, Period }
 import ./exposure { Exposure, Source, Tally, Verdict }
 import ./names { Name }
-
-const tally_headings: List<Text> = ["dose", "8h_dB", "measured", "unmeasured", "overloaded"]
+import ./week { WorkedDay }
 
 pub data JobRow { job: Name, verdict: Verdict, total: Tally, main_source: Source? }
 
 // A row for each job, with those that need attention first.
 pub fn summary(jobs: [JobRow], criterion: Criterion) -> List<Text> {
-  var rows: List<List<Text>> = [["job", "verdict", "main_source", "share"] + tally_headings]
+  var rows: List<List<Text>> = [["job", "verdict"] + figure_headings(:day)]
   for row in jobs.sorted_by(row => (Int(row.verdict), -row.total.dose)) {
-    source: List<Text> = match row.main_source {
-      some(main) => ["{main.area}", share_text(main.tally.dose, row.total.dose)]
-      none => ["-", "-"]
-    }
-
-    rows.push(["{row.job}", "{row.verdict.name}"] + source + tally_cells(row.total, criterion))
+    figures = figure_cells(row.total, row.main_source, criterion, :day)
+    rows.push(["{row.job}", "{row.verdict.name}"] + figures)
   }
 
   table_lines(rows, words: 3)
 }
 
+// A row for each day, and then the week's verdict and areas.
+pub fn week_breakdown(days: [WorkedDay], criterion: Criterion) -> List<Text> {
+  var rows: List<List<Text>> = [["date", "verdict"] + figure_headings(:day)]
+  for day in days {
+    figures = figure_cells(day.assessed.total, day.assessed.main_source(), criterion, :day)
+    rows.push(["{day.date}", "{day.assessed.verdict.name}"] + figures)
+  }
+
+  table_lines(rows, words: 3) + breakdown(week.add_up(days), criterion, :week)
+}
+
 // A job's verdict, and then a row for each area and one for the total.
-pub fn breakdown(exposure: Exposure, criterion: Criterion) -> List<Text> {
-  var rows: List<List<Text>> = [["area", "share"] + tally_headings]
+pub fn breakdown(exposure: Exposure, criterion: Criterion, period: Period) -> List<Text> {
+  var rows: List<List<Text>> = [["area", "share"] + tally_headings(period)]
   for source in exposure.sources {
     share = share_text(source.tally.dose, exposure.total.dose)
-    rows.push(["{source.area}", share] + tally_cells(source.tally, criterion))
+    rows.push(["{source.area}", share] + tally_cells(source.tally, criterion, period))
   }
 
   // No area can have this name, since it has capitals.
-  rows.push(["TOTAL", ""] + tally_cells(exposure.total, criterion))
+  rows.push(["TOTAL", ""] + tally_cells(exposure.total, criterion, period))
   ["verdict {exposure.verdict.name}"] + table_lines(rows, words: 1)
 }
 
 // A move to an area with no readings lowers the dose that was heard, and mustn't pass for a gain.
-pub fn change(before: Tally, after: Tally) -> Text {
-  if before.has_no_minutes() or after.has_no_minutes() {
+pub fn change(before: Tally, after: Tally, period: Period) -> Text {
+  if before.skipped_shifts > 0 or after.skipped_shifts > 0 {
     return "change unknown, since the clocks skip a whole shift"
   }
 
@@ -47,7 +53,7 @@ pub fn change(before: Tally, after: Tally) -> Text {
     return "change unknown, since some minutes are unmeasured or overloaded"
   }
 
-  difference = per_mille(after.dose) - per_mille(before.dose)
+  difference = per_mille(after.dose, period) - per_mille(before.dose, period)
   "change {if difference < 0 { "-" } else { "+" }}{percent_text(difference.abs())} of a full dose"
 }
 
@@ -60,11 +66,38 @@ fn table_lines(rows: [List<Text>], words: Size) -> List<Text> {
   unicode.format_table(rows, alignments).lines().map(line => "{line}")
 }
 
-fn tally_cells(tally: Tally, criterion: Criterion) -> List<Text> {
+fn figure_headings(period: Period) -> List<Text> {
+  ["main_source", "share"] + tally_headings(period)
+}
+
+fn figure_cells(
+  total: Tally,
+  main_source: Source?,
+  criterion: Criterion,
+  period: Period,
+) -> List<Text> {
+  source: List<Text> = match main_source {
+    some(main) => ["{main.area}", share_text(main.tally.dose, total.dose)]
+    none => ["-", "-"]
+  }
+
+  source + tally_cells(total, criterion, period)
+}
+
+fn tally_headings(period: Period) -> List<Text> {
+  ["dose", "{period.hours()}h_dB", "measured", "unmeasured", "overloaded"]
+}
+
+fn tally_cells(tally: Tally, criterion: Criterion, period: Period) -> List<Text> {
   at_least = if tally.is_complete() { "" } else { ">=" }
-  level = if tally.dose == 0 { "-" } else { "{at_least}{eight_hour_level(tally.dose, criterion)}" }
+  level = if tally.dose == 0 {
+    "-"
+  } else {
+    "{at_least}{steady_level(tally.dose, criterion, period)}"
+  }
+
   [
-    "{at_least}{percent_text(per_mille(tally.dose))}",
+    "{at_least}{percent_text(per_mille(tally.dose, period))}",
     level,
     "{tally.measured}",
     "{tally.unmeasured}",
@@ -73,12 +106,15 @@ fn tally_cells(tally: Tally, criterion: Criterion) -> List<Text> {
 }
 
 // It's rounded up, so a job that's over the limit never shows as 100.0%.
-fn per_mille(dose: Dose) -> i128 {
+fn per_mille(dose: Dose, period: Period) -> i128 {
   require dose >= 0
-  claim (result > 1_000) == (dose > full_dose)
-  claim (result - 1) * full_dose < dose * 1_000 <= result * full_dose
 
-  step = full_dose / 1_000
+  spec whole = if period is :week { 5 * full_dose } else { full_dose }
+
+  claim (result > 1_000) == (dose > whole)
+  claim (result - 1) * whole < dose * 1_000 <= result * whole
+
+  step = period.allowance() / 1_000
   (dose + step - 1) / step
 }
 
@@ -88,16 +124,18 @@ fn share_text(part: Dose, whole: Dose) -> Text {
   if whole == 0 { "-" } else { "{(100.0 * F64(part) / F64(whole)).to_fixed(1)}%" }
 }
 
-// The steady level that would give this dose in eight hours.
-fn eight_hour_level(dose: Dose, criterion: Criterion) -> Text {
-  doublings = (F64(dose) / F64(full_dose)).log2()
+// The steady level that would give this dose in the period's hours.
+fn steady_level(dose: Dose, criterion: Criterion, period: Period) -> Text {
+  doublings = (F64(dose) / F64(period.allowance())).log2()
   tenths = F64(criterion.limit) + F64(criterion.exchange_rate) * doublings
   decibels.text(tenths.round().to_int() else panic("the dose is above zero"))
 }
 
-expect percent_text(per_mille(full_dose)) == "100.0%"
-expect percent_text(per_mille(full_dose + 1)) == "100.1%"
+expect percent_text(per_mille(full_dose, :day)) == "100.0%"
+expect percent_text(per_mille(full_dose + 1, :day)) == "100.1%"
+expect percent_text(per_mille(5 * full_dose, :week)) == "100.0%"
+expect percent_text(per_mille(5 * full_dose + 1, :week)) == "100.1%"
 
 // OSHA's table A-1 gives these levels for doses of 50% and 300%.
-expect eight_hour_level(full_dose / 2, Criterion { limit: 900, exchange_rate: 50 }) == "85.0"
-expect eight_hour_level(full_dose * 3, Criterion { limit: 900, exchange_rate: 50 }) == "97.9"
+expect steady_level(full_dose / 2, Criterion { limit: 900, exchange_rate: 50 }, :day) == "85.0"
+expect steady_level(full_dose * 3, Criterion { limit: 900, exchange_rate: 50 }, :day) == "97.9"

@@ -354,6 +354,78 @@ test "a move to or from an overloaded meter has no known effect" {
   })
 }
 
+// ## Weeks
+
+test "a job's week has a row for each day with a shift, and marks only the figures that lack data" {
+  with_server(() => {
+    set_up_fitter()
+    expect ask("ROTA fitter 2027-01-05 off / 06:00 weld 06:30 / 54x off") == ["OK"]
+    expect send("ann", "WEEK JOB fitter 2027-01-01") == """
+      2027-01-01 to 2027-01-07, limit 85.0 dB for 40 hours, exchange rate 3.0 dB
+      date        verdict  main_source  share    dose  8h_dB  measured  unmeasured  overloaded
+      2027-01-04  within   press        79.0%   84.4%   84.3        20           0           0
+      2027-01-06  unknown  -                -  >=0.0%      -         0          30           0
+      verdict unknown
+      area     share     dose  40h_dB  measured  unmeasured  overloaded
+      press    79.0%    13.4%    76.3         5           0           0
+      weld     19.8%   >=3.4%  >=70.3        10          30           0
+      canteen   1.2%     0.3%    58.3         5           0           0
+      TOTAL           >=16.9%  >=77.3        20          30           0
+      OK
+      """
+  })
+}
+
+test "a shift counts whole in the week where it begins, even if it overlaps another" {
+  with_server(() => {
+    set_up_fitter()
+    expect ask("ROTA welder 2027-01-04 23:50 weld 00:10 / 00:00 weld 00:10 / 54x off") == ["OK"]
+    expect ask("WEEK JOB welder 2026-12-29").has("TOTAL 6.7% 73.3 20 0 0")
+    expect ask("WEEK JOB welder 2026-12-30").has("TOTAL 10.0% 75.0 30 0 0")
+    expect ask("WEEK JOB welder 2027-01-05").has("TOTAL 3.4% 70.3 10 0 0")
+  })
+}
+
+// The clocks skip the first day's shift, and the second day's is fully measured.
+fn set_up_stoker() {
+  expect ask("LIMIT 85 3") == ["OK"]
+  expect ask("ROTA stoker 2026-03-29 2x 02:10 press 02:11 / 5x off") == ["OK"]
+  at = (time.parse("2026-03-30T00:10:00Z") else panic("a bad time in a test")).seconds()
+  expect send_reading("press", "{at} 60 85 ok") == "OK {at} 60"
+}
+
+test "a week with a shift that the clocks skip isn't called within the limit" {
+  with_server(() => {
+    set_up_stoker()
+    expect ask("WEEK JOB stoker 2026-03-29")[2..] == [
+      "2026-03-29 unknown - - >=0.0% - 0 0 0",
+      "2026-03-30 within press 100.0% 0.3% 58.3 1 0 0",
+      "verdict unknown",
+      "area share dose 40h_dB measured unmeasured overloaded",
+      "press 100.0% 0.1% 51.3 1 0 0",
+      "TOTAL >=0.1% >=51.3 1 0 0",
+      "OK",
+    ]
+  })
+}
+
+test "a job's week is refused with no limit, no shift or no room in the calendar" {
+  with_server(() => {
+    expect ask("WEEK JOB fitter 2027-01-04")[0].starts_with("ERR no_limit:")
+    expect ask("LIMIT 85 3") == ["OK"]
+    expect ask("ROTA fitter 2027-01-04 06:00 weld 06:01") == ["OK"]
+    expect ask("ROTA porter 2027-01-04 23:59 weld 00:01") == ["OK"]
+
+    expect ask("WEEK JOB fitter 2026-12-28")[0].starts_with("ERR no_shift:")
+    expect ask("WEEK JOB nobody 2027-01-04")[0].starts_with("ERR no_shift:")
+    expect ask("WEEK JOB Fitter 2027-01-04")[0].starts_with("ERR name:")
+    expect ask("WEEK JOB fitter 2027-02-30")[0].starts_with("ERR date:")
+    expect ask("WEEK JOB fitter 9999-12-25").has("TOTAL >=0.0% - 0 7 0")
+    expect ask("WEEK JOB fitter 9999-12-26")[0].starts_with("ERR far:")
+    expect ask("WEEK JOB porter 9999-12-25")[0].starts_with("ERR far:")
+  })
+}
+
 // ## Starting and stopping
 
 test "it won't start with a badly named area, or a meter that has a hygienist's token" {

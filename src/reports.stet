@@ -1,4 +1,6 @@
 // Builds the reports. Each uses one limit and one set of rotas, whatever changes meanwhile.
+part week_reports
+
 import tasks
 import time { Date }
 import zone { Zone }
@@ -12,6 +14,7 @@ import ./names { Name }
 import ./rejection { Rejection }
 import ./rota { Rota, Shift }
 import ./state { database, State }
+import ./week { WorkedDay }
 
 // The shifts that begin on one date, and all that's needed to assess them.
 pub type Day { date: Date, clocks: Zone, criterion: Criterion, state: Frozen<State> }
@@ -116,13 +119,13 @@ pub fn Day.what_if(self, job: Name, proposed: Shift) -> List<Text> {
   [@heading()]
     + @section("rota", current, before)
     + @section("proposed", proposed, after)
-    + [layout.change(before.total, after.total)]
+    + [layout.change(before.total, after.total, :day)]
 }
 
-fn Day.heading(self) -> Text { "{@date}, {@criterion.description()}" }
+fn Day.heading(self) -> Text { "{@date}, {@criterion.description(:day)}" }
 
 fn Day.section(self, title: Str, shift: Shift, assessed: Exposure) -> List<Text> {
-  ["{title} {Rota.works(shift).words()}"] + layout.breakdown(assessed, @criterion)
+  ["{title} {Rota.works(shift).words()}"] + layout.breakdown(assessed, @criterion, :day)
 }
 
 // ## From saved readings to a verdict

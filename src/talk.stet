@@ -74,7 +74,7 @@ pub fn send_goodbye(socket: net.Conn, reason: listener.EndReason) {
   }
 }
 
-fn refusal(reason: Rejection) -> Text { "ERR {reason.name}: {reason.explanation}\n" }
+fn refusal(reason: Rejection) -> Text { "ERR {reason.code()}: {reason.explanation}\n" }
 
 // Returns the lines that come before OK.
 fn respond(request: Request, clocks: Zone) -> List<Text> {
@@ -97,7 +97,7 @@ fn respond(request: Request, clocks: Zone) -> List<Text> {
 
   match request {
     :set_criterion(criterion) => save(state => state.set_criterion(criterion))
-    :show_criterion => [database.state().chosen_criterion().description()]
+    :show_criterion => [database.state().chosen_criterion().description(:day)]
     :set_rota(job, from, rota) => save(state => state.set_rota(job, from, rota))
     :drop_rota(job, from) => save(state => state.drop_rota(job, from))
     :list_jobs => database.state().jobs().map(job => "{job}")
@@ -106,6 +106,7 @@ fn respond(request: Request, clocks: Zone) -> List<Text> {
     :report_day(date) => reports.day(date, clocks).summary()
     :report_job(job, date) => reports.day(date, clocks).job_report(job)
     :what_if(job, date, proposed) => reports.day(date, clocks).what_if(job, proposed)
+    :report_job_week(job, from) => reports.week_from(from, clocks).job_report(job)
   }
 }
 

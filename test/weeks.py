@@ -10,6 +10,23 @@ PORT = int(os.environ["PORT"])
 MONDAY = calendar.timegm((2024, 1, 8, 0, 0, 0))
 DAY = 24 * 60 * 60
 
+HEADING = "2024-01-08 to 2024-01-14, limit 85.0 dB for 40 hours, exchange rate 3.0 dB"
+
+SETTERS_WEEK = f"""{HEADING}
+date        verdict  main_source   share    dose  8h_dB  measured  unmeasured  overloaded
+2024-01-08  over     press         94.1%  212.5%   88.3       480           0           0
+2024-01-09  within   packing      100.0%   25.0%   79.0       480           0           0
+2024-01-10  within   packing      100.0%   25.0%   79.0       480           0           0
+2024-01-11  within   packing      100.0%   25.0%   79.0       480           0           0
+2024-01-12  within   packing      100.0%   25.0%   79.0       480           0           0
+verdict within
+area     share   dose  40h_dB  measured  unmeasured  overloaded
+press    64.0%  40.0%    81.0       240           0           0
+packing  36.0%  22.5%    78.5      2160           0           0
+TOTAL           62.5%    83.0      2400           0           0
+OK
+"""
+
 
 def token(name):
     return f"{name}-0123456789abcdef"
@@ -92,6 +109,23 @@ def set_patterns(server):
     assert "verdict over" in rows and "TOTAL 212.5% 88.3 480 0 0" in rows, rows
 
 
+def report_the_week(server):
+    server.expect("WEEK JOB setter 2024-01-08", SETTERS_WEEK)
+
+
+def change_a_rota_in_midweek(server):
+    server.expect("ROTA setter 2024-01-10 off", "OK\n")
+    rows = server.rows("WEEK JOB setter 2024-01-08")
+    assert [row.split()[0] for row in rows[2:4]] == ["2024-01-08", "2024-01-09"], rows
+    assert rows[4] == "verdict within" and rows[-2] == "TOTAL 47.5% 81.8 960 0 0", rows
+    server.expect_refusal("WEEK JOB setter 2024-01-10", "no_shift")
+
+    server.expect("DROP setter 2024-01-10", "OK\n")
+    server.stop()
+    server.start()
+    report_the_week(server)
+
+
 def refuse_bad_patterns(server):
     before = server.ask("JOBS"), server.ask("ROTAS setter")
     for job in ["setter", "spare"]:
@@ -104,6 +138,12 @@ def refuse_bad_patterns(server):
     server.expect("ROTAS spare", "2024-01-08 06:00 press 14:00 / 55x off\nOK\n")
 
 
+def refuse_bad_weeks(server):
+    server.expect_refusal("WEEK", "arguments")
+    server.expect_refusal("WEEK JOBS", "arguments")
+    server.expect("JOBS", "driver\nloader\nnight\nsetter\nspare\nOK\n")
+
+
 def main():
     server = Server()
     server.start()
@@ -114,7 +154,10 @@ def main():
         hear("packing", minutes, 60, "79 ok")
 
         set_patterns(server)
+        report_the_week(server)
+        change_a_rota_in_midweek(server)
         refuse_bad_patterns(server)
+        refuse_bad_weeks(server)
     finally:
         server.stop()
 

@@ -1,0 +1,38 @@
+// Builds the reports on a week, from the assessments that the reports on its days would show.
+part of reports
+
+// The shifts that begin on the seven days from `first` to `last`.
+pub type Week { first: Day, last: Date }
+
+// A shift that's worked or proposed, and the date on which it begins.
+data DatedShift { date: Date, shift: Shift }
+
+pub fn week_from(date: Date, clocks: Zone) -> Week {
+  Week { first: day(date, clocks), last: date.plus_days(6) else fail Rejection.far_week }
+}
+
+pub fn Week.job_report(self, job: Name) -> List<Text> {
+  shifts = @shifts_of(job)
+  if shifts.is_empty() { fail Rejection.no_shift_in_week }
+  [@heading()] + layout.week_breakdown(@assess(shifts), @first.criterion)
+}
+
+fn Week.heading(self) -> Text {
+  "{@first.date} to {@last}, {@first.criterion.description(:week)}"
+}
+
+fn Week.shifts_of(self, job: Name) -> List<DatedShift> {
+  @first.date.through(@last).filter_map(date => {
+    DatedShift { date, shift: try @first.state.shift_on(job, date) }
+  })
+}
+
+fn Week.assess(self, shifts: [DatedShift]) -> List<WorkedDay> {
+  var days = List<WorkedDay>()
+  for dated in shifts {
+    assessed = Day { ..@first, date: dated.date }.assess(dated.shift)
+    days.push(WorkedDay { date: dated.date, assessed })
+  }
+
+  days
+}
