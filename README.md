@@ -70,6 +70,8 @@ The last three columns count minutes. A minute is measured only if readings cove
 ## Reading a week
 A week is the seven days from any date, and every shift that begins in it counts whole. Its `dose` is the sum of its days' doses divided by five, so 40 hours at the limit is 100%, and `40h_dB` is the steady level that would give it in 40 hours. It's `over` above 100%. Otherwise it's `within` only if every shift has a minute and none has an unmeasured or overloaded one. A figure is marked `>=` if any day's figure in it is.
 
+A week can be `within` though one of its days was `over`, so WEEK REPORT counts those days in `days_over`. `shifts` counts the job's shifts, and `worst_day` is the day with the largest dose, the earliest of equals, or `-` if nothing was heard.
+
 ## Meters
 A datagram is one reading, `TOKEN START SECONDS LEVEL STATUS`. START is in Unix seconds, SECONDS is 1 to 60, LEVEL is 0 to 200 dB with one decimal place at most, and STATUS is `ok` or `overload`. The level is taken as steady for those seconds, so where noise varies, send one each second.
 
@@ -90,6 +92,7 @@ A request is one line. Its reply is any number of lines and then `OK`, or else `
 | `REPORT date` | Shows each job's verdict, dose and main source, with the most urgent first. |
 | `JOB job date` | Shows one job's dose, area by area. |
 | `WHATIF job date shift` | Compares the job's shift with a proposed one on that day's readings, and saves nothing. |
+| `WEEK REPORT date` | Shows each job's week from that date, with the most urgent first. |
 | `WEEK JOB job date` | Shows one job's week from that date, day by day and then area by area. |
 
 A shift is local times and areas in turn, as in `22:00 press 02:00 packing 06:00`, and belongs to the date on which it begins. When the clocks go back, a time that they show twice means its first showing, even in mid-shift, but at the end of a shift it means the second.

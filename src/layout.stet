@@ -1,4 +1,5 @@
 // Lays out exposures as lines of text.
+import time { Date }
 import unicode
 import ./decibels
 import ./dose { Criterion, Dose, full_dose, Period }
@@ -8,15 +9,37 @@ import ./week { WorkedDay }
 
 pub data JobRow { job: Name, verdict: Verdict, total: Tally, main_source: Source? }
 
-// A row for each job, with those that need attention first.
+pub data WeekRow { figures: JobRow, worst_day: Date?, shifts: Int, days_over: Int }
+
+// Jobs that need attention come first.
+fn JobRow.rank(self) -> (Int, Dose) { (Int(@verdict), -@total.dose) }
+
+// A row for each job's day.
 pub fn summary(jobs: [JobRow], criterion: Criterion) -> List<Text> {
   var rows: List<List<Text>> = [["job", "verdict"] + figure_headings(:day)]
-  for row in jobs.sorted_by(row => (Int(row.verdict), -row.total.dose)) {
+  for row in jobs.sorted_by(row => row.rank()) {
     figures = figure_cells(row.total, row.main_source, criterion, :day)
     rows.push(["{row.job}", "{row.verdict.name}"] + figures)
   }
 
   table_lines(rows, words: 3)
+}
+
+// A row for each job's week.
+pub fn week_summary(jobs: [WeekRow], criterion: Criterion) -> List<Text> {
+  var rows: List<List<Text>> = [
+    ["job", "verdict", "worst_day"] + figure_headings(:week) + ["shifts", "days_over"],
+  ]
+  for row in jobs.sorted_by(row => row.figures.rank()) {
+    worst_day: Text = if row.worst_day is some(date) { "{date}" } else { "-" }
+    rows.push(
+      ["{row.figures.job}", "{row.figures.verdict.name}", worst_day]
+        + figure_cells(row.figures.total, row.figures.main_source, criterion, :week)
+        + ["{row.shifts}", "{row.days_over}"]
+    )
+  }
+
+  table_lines(rows, words: 4)
 }
 
 // A row for each day, and then the week's verdict and areas.

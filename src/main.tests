@@ -376,6 +376,31 @@ test "a job's week has a row for each day with a shift, and marks only the figur
   })
 }
 
+test "a week's report has every job with a shift in it, ordered like a day's" {
+  with_server(() => {
+    set_up_fitter()
+    hear("press", "03T22:50", 1, "121 ok")
+    expect ask("ROTA setter 2027-01-03 23:50 press 00:20") == ["OK"]
+    expect ask("ROTA driver 2027-01-04 06:00 yard 14:00") == ["OK"]
+    expect ask("ROTA cook 2027-01-04 23:50 canteen 00:10") == ["OK"]
+    expect ask("ROTA baker 2027-01-04 23:50 canteen 00:10") == ["OK"]
+    expect ask("ROTA minder 2027-01-04 23:50 press 00:10") == ["OK"]
+    expect ask("ROTA welder 2026-12-29 7x off / 06:00 weld 14:00") == ["OK"]
+    expect ask("WEEK REPORT 2026-12-29") == [
+      "2026-12-29 to 2027-01-04, limit 85.0 dB for 40 hours, exchange rate 3.0 dB",
+      "job verdict worst_day main_source share dose 40h_dB measured unmeasured overloaded shifts days_over",
+      "setter over 2027-01-03 press 100.0% >=224.0% >=88.5 21 39 0 2 2",
+      "driver unknown - - - >=0.0% - 0 480 0 1 0",
+      "minder within 2027-01-04 press 100.0% 53.4% 82.3 20 0 0 1 1",
+      "fitter within 2027-01-04 press 79.0% 16.9% 77.3 20 0 0 1 0",
+      "baker within 2027-01-04 canteen 100.0% 0.9% 64.3 20 0 0 1 0",
+      "cook within 2027-01-04 canteen 100.0% 0.9% 64.3 20 0 0 1 0",
+      "OK",
+    ]
+    expect ask("WEEK REPORT 2026-12-27").size == 3
+  })
+}
+
 test "a shift counts whole in the week where it begins, even if it overlaps another" {
   with_server(() => {
     set_up_fitter()
@@ -406,10 +431,12 @@ test "a week with a shift that the clocks skip isn't called within the limit" {
       "TOTAL >=0.1% >=51.3 1 0 0",
       "OK",
     ]
+    expect ask("WEEK REPORT 2026-03-29")[2]
+      == "stoker unknown 2026-03-30 press 100.0% >=0.1% >=51.3 1 0 0 2 0"
   })
 }
 
-test "a job's week is refused with no limit, no shift or no room in the calendar" {
+test "a week is refused with no limit, no shift or no room in the calendar" {
   with_server(() => {
     expect ask("WEEK JOB fitter 2027-01-04")[0].starts_with("ERR no_limit:")
     expect ask("LIMIT 85 3") == ["OK"]
@@ -423,6 +450,7 @@ test "a job's week is refused with no limit, no shift or no room in the calendar
     expect ask("WEEK JOB fitter 9999-12-25").has("TOTAL >=0.0% - 0 7 0")
     expect ask("WEEK JOB fitter 9999-12-26")[0].starts_with("ERR far:")
     expect ask("WEEK JOB porter 9999-12-25")[0].starts_with("ERR far:")
+    expect ask("WEEK REPORT 9999-12-25") == ask("REPORT 9999-12-31")
   })
 }
 

@@ -16,6 +16,7 @@ pub type Request =
   | report_day(Date)
   | report_job(job: Name, date: Date)
   | what_if(job: Name, date: Date, proposed: Shift)
+  | report_week(from: Date)
   | report_job_week(job: Name, from: Date)
 
 // Returns the token in a connection's first line.
@@ -38,6 +39,7 @@ pub fn parse(line: [u8]) -> Request fails Rejection {
     ["JOB", job, date] => :report_job(parse_name(job), parse_date(date))
     ["WHATIF", job, date, ..] =>
       :what_if(parse_name(job), parse_date(date), rota.parse_shift(words[3..]))
+    ["WEEK", "REPORT", from] => :report_week(parse_date(from))
     ["WEEK", "JOB", job, from] => :report_job_week(parse_name(job), parse_date(from))
     ["LIMIT" | "ROTA" | "DROP" | "JOBS" | "ROTAS" | "REPORT" | "JOB" | "WHATIF" | "WEEK", ..] =>
       fail :arguments
@@ -61,4 +63,5 @@ expect parse("ROTA Fitter 2027-02-01 off") fails :name
 expect parse("ROTA fitter 2027-02-01") fails :shift
 expect parse(each("ROTA fitter", "JOBS now", "ROTAS")) fails :arguments
 expect parse("WEEK {each("", "JOBS", "JOB fitter", "JOB fitter 2027-02-01 now")}") fails :arguments
+expect parse("WEEK {each("REPORT", "REPORT 2027-02-01 now", "2027-02-01")}") fails :arguments
 expect parse(each("", "jobs", "GET / HTTP/1.1")) fails :unknown

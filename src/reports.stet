@@ -9,7 +9,7 @@ import server/store
 import ./calendar { Stay }
 import ./dose { Criterion, full_dose }
 import ./exposure { Exposure, ShiftMinute }
-import ./layout { JobRow }
+import ./layout { JobRow, WeekRow }
 import ./names { Name }
 import ./rejection { Rejection }
 import ./rota { Rota, Shift }

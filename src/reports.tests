@@ -3,6 +3,7 @@ import sim
 import system { FakeDisk }
 import server/rules
 import server/saved_state_disk
+import ./dose { Period }
 import ./minutes { Reading, UnixSecond }
 import ./rota { Stint }
 
@@ -28,11 +29,14 @@ test "each kind of report is refused once its task has been canceled" {
   with saved_state.Store = saved_state_disk.open_in(database, "data") {
     today = day_of_one_job()
     expect today.summary()[2].starts_with("setter  within")
+    this_week = week_from(first_day, Zone.new_utc())
     _ = tasks.within(1s, () => {
       _ = tasks.sleep(2s)
       expect today.summary() fails Rejection.stopping
       expect today.job_report("setter") fails Rejection.stopping
       expect today.what_if("setter", minute_in("weld")) fails Rejection.stopping
+      expect this_week.summary() fails Rejection.stopping
+      expect this_week.job_report("setter") fails Rejection.stopping
     })
   }
 }
@@ -114,20 +118,28 @@ fn carry_out(event: Meanwhile, start: UnixSecond) {
   }
 }
 
-fn each_report() -> List<Text> {
-  today = day(first_day, Zone.new_utc())
-  today.job_report("job0") + today.what_if("job0", minute_in("job1")) + today.summary()
+fn each_report(period: Period) -> List<Text> {
+  match period {
+    :day => {
+      today = day(first_day, Zone.new_utc())
+      today.job_report("job0") + today.what_if("job0", minute_in("job1")) + today.summary()
+    }
+    :week => {
+      this_week = week_from(first_day, Zone.new_utc())
+      this_week.job_report("job0") + this_week.summary()
+    }
+  }
 }
 
 test "a report says what it would on an idle server, whatever happens after it begins" {
   set_time_limit(120s)
-  (first, second) = (each(Meanwhile.all), each(Meanwhile.all))
+  (period, first, second) = (each(Period.all), each(Meanwhile.all), each(Meanwhile.all))
   with saved_state.Store = saved_state_disk.open_in(database, "data") {
     database.upkeep().run(() => {
       save_jobs(100)
-      when_idle = each_report()
+      when_idle = each_report(period)
       (when_busy, _) = tasks.all(
-        () => tasks.cancel_when(each_report, keep_core_busy),
+        () => tasks.cancel_when(() => each_report(period), keep_core_busy),
         () => {
           _ = tasks.sleep(1ms)
           for i, event in [first, second, first, second] { carry_out(event, 86_400 + i) }

@@ -106,6 +106,7 @@ fn respond(request: Request, clocks: Zone) -> List<Text> {
     :report_day(date) => reports.day(date, clocks).summary()
     :report_job(job, date) => reports.day(date, clocks).job_report(job)
     :what_if(job, date, proposed) => reports.day(date, clocks).what_if(job, proposed)
+    :report_week(from) => reports.week_from(from, clocks).summary()
     :report_job_week(job, from) => reports.week_from(from, clocks).job_report(job)
   }
 }

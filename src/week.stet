@@ -17,3 +17,11 @@ pub fn add_up(days: [WorkedDay]) -> Exposure {
 
   exposure.judge(total, by_area, :week)
 }
+
+pub fn days_over(days: [WorkedDay]) -> Int { days.count(day => day.assessed.verdict is :over) }
+
+// The day with the largest dose, and the first of equals, unless nothing was heard at all.
+pub fn worst_day(days: [WorkedDay]) -> Date? {
+  worst = try days.max_by(day => day.assessed.total.dose)
+  if worst.assessed.total.dose == 0 { none } else { worst.date }
+}

@@ -50,3 +50,15 @@ test "the longest week at the loudest level fits in a dose" {
   days = worked(List.filled(7, stay("press", 48 * 60, 2_000)), harshest)
   expect add_up(days).total.dose == (7 * 6 * full_dose) << 70
 }
+
+test "a week that's within the limit still counts its loud days, and one that's unknown does too" {
+  (loud, at_limit) = (stay("press", 2, 1_090), stay("press", 480, 850))
+  days = worked([loud, at_limit, loud + stay("yard", each(0, 1), none)])
+  expect add_up(days).verdict != :over and days_over(days) == 2
+}
+
+test "the worst day goes by the exact dose, and is the earliest of equals" {
+  (quiet, louder, silent) = (stay("press", 1, 700), stay("press", 1, 701), stay("yard", 1, none))
+  expect worst_day(worked([silent, quiet, louder, louder, quiet])) == january(3)
+  expect worst_day(worked([silent, silent])) is none
+}

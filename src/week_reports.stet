@@ -11,6 +11,38 @@ pub fn week_from(date: Date, clocks: Zone) -> Week {
   Week { first: day(date, clocks), last: date.plus_days(6) else fail Rejection.far_week }
 }
 
+fn Week.with_latest_readings(self) -> Week { Week { ..self, first: @first.with_latest_readings() } }
+
+// Every job that has a shift in the week.
+pub fn Week.summary(self) -> List<Text> {
+  var rows = List<WeekRow>()
+  for job in @first.state.jobs() {
+    // Readings go on being saved during a long report.
+    if not tasks.yield_now() { fail Rejection.stopping }
+    shifts = @shifts_of(job)
+    if shifts.is_empty() { continue }
+    rows.push(@with_latest_readings().row(job, shifts))
+  }
+
+  [@heading()] + layout.week_summary(rows, @first.criterion)
+}
+
+fn Week.row(self, job: Name, shifts: [DatedShift]) -> WeekRow {
+  days = @assess(shifts)
+  whole = week.add_up(days)
+  WeekRow {
+    figures: JobRow {
+      job,
+      verdict: whole.verdict,
+      total: whole.total,
+      main_source: whole.main_source(),
+    },
+    worst_day: week.worst_day(days),
+    shifts: days.size,
+    days_over: week.days_over(days),
+  }
+}
+
 pub fn Week.job_report(self, job: Name) -> List<Text> {
   shifts = @shifts_of(job)
   if shifts.is_empty() { fail Rejection.no_shift_in_week }

@@ -12,6 +12,15 @@ DAY = 24 * 60 * 60
 
 HEADING = "2024-01-08 to 2024-01-14, limit 85.0 dB for 40 hours, exchange rate 3.0 dB"
 
+WEEK_REPORT = f"""{HEADING}
+job     verdict  worst_day   main_source   share     dose  40h_dB  measured  unmeasured  overloaded  shifts  days_over
+loader  over     2024-01-08  press        100.0%   120.0%    85.8       720           0           0       6          0
+driver  unknown  2024-01-08  packing      100.0%  >=24.4%  >=78.9      2340          60           0       5          0
+setter  within   2024-01-08  press         64.0%    62.5%    83.0      2400           0           0       5          1
+night   within   2024-01-11  packing      100.0%    20.0%    78.0      1920           0           0       4          0
+OK
+"""
+
 SETTERS_WEEK = f"""{HEADING}
 date        verdict  main_source   share    dose  8h_dB  measured  unmeasured  overloaded
 2024-01-08  over     press         94.1%  212.5%   88.3       480           0           0
@@ -110,6 +119,7 @@ def set_patterns(server):
 
 
 def report_the_week(server):
+    server.expect("WEEK REPORT 2024-01-08", WEEK_REPORT)
     server.expect("WEEK JOB setter 2024-01-08", SETTERS_WEEK)
 
 
@@ -126,6 +136,13 @@ def change_a_rota_in_midweek(server):
     report_the_week(server)
 
 
+def overload_after_the_last_midnight(server):
+    hear("packing", [MONDAY + 7 * DAY + 5 * 60 * 60], 1, "79 overload")
+    rows = server.rows("WEEK REPORT 2024-01-08")[2:-1]
+    assert [row.split()[0] for row in rows] == ["loader", "driver", "night", "setter"], rows
+    assert rows[2] == "night unknown 2024-01-11 packing 100.0% >=20.0% >=78.0 1920 0 1 4 0", rows
+
+
 def refuse_bad_patterns(server):
     before = server.ask("JOBS"), server.ask("ROTAS setter")
     for job in ["setter", "spare"]:
@@ -139,6 +156,7 @@ def refuse_bad_patterns(server):
 
 
 def refuse_bad_weeks(server):
+    server.expect_refusal("WEEK REPORT 9999-12-26", "far")
     server.expect_refusal("WEEK", "arguments")
     server.expect_refusal("WEEK JOBS", "arguments")
     server.expect("JOBS", "driver\nloader\nnight\nsetter\nspare\nOK\n")
@@ -156,6 +174,7 @@ def main():
         set_patterns(server)
         report_the_week(server)
         change_a_rota_in_midweek(server)
+        overload_after_the_last_midnight(server)
         refuse_bad_patterns(server)
         refuse_bad_weeks(server)
     finally:
