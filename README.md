@@ -94,6 +94,7 @@ A request is one line. Its reply is any number of lines and then `OK`, or else `
 | `WHATIF job date shift` | Compares the job's shift with a proposed one on that day's readings, and saves nothing. |
 | `WEEK REPORT date` | Shows each job's week from that date, with the most urgent first. |
 | `WEEK JOB job date` | Shows one job's week from that date, day by day and then area by area. |
+| `WEEK WHATIF job date pattern` | Compares the job's week with that pattern, begun on that date, and saves nothing. |
 
 A shift is local times and areas in turn, as in `22:00 press 02:00 packing 06:00`, and belongs to the date on which it begins. When the clocks go back, a time that they show twice means its first showing, even in mid-shift, but at the end of a shift it means the second.
 

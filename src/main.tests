@@ -411,6 +411,33 @@ test "a shift counts whole in the week where it begins, even if it overlaps anot
   })
 }
 
+test "a proposed pattern begins on the week's date, replaces every rota in it and isn't saved" {
+  with_server(() => {
+    set_up_fitter()
+    expect ask("ROTA fitter 2027-01-05 off") == ["OK"]
+    (rotas, report) = (ask("ROTAS fitter"), ask("WEEK JOB fitter 2027-01-03"))
+    expect ask("WEEK WHATIF fitter 2027-01-03 1x off / 23:50 press 00:10 / 5x off")
+      == [report[0], "current"] + report[1..report.size - 1] + [
+        "proposed off / 23:50 press 00:10 / 5x off",
+        "date verdict main_source share dose 8h_dB measured unmeasured overloaded",
+        "2027-01-04 over press 100.0% 266.7% 89.2 20 0 0",
+        "verdict within",
+        "area share dose 40h_dB measured unmeasured overloaded",
+        "press 100.0% 53.4% 82.3 20 0 0",
+        "TOTAL 53.4% 82.3 20 0 0",
+        "change +36.5% of a full dose",
+        "OK",
+      ]
+
+    repeated = ask("WEEK WHATIF fitter 2027-01-03 off / 23:50 press 00:10")
+    expect repeated.has("TOTAL >=53.4% >=82.3 20 40 0")
+    expect repeated.has("change unknown, since some minutes are unmeasured or overloaded")
+    expect ask("WEEK WHATIF fitter 2027-01-03 off")[0].starts_with("ERR no_shift:")
+    expect ask("WEEK WHATIF fitter 2027-01-05 06:00 weld 07:00")[0].starts_with("ERR no_shift:")
+    expect ask("ROTAS fitter") == rotas and ask("WEEK JOB fitter 2027-01-03") == report
+  })
+}
+
 // The clocks skip the first day's shift, and the second day's is fully measured.
 fn set_up_stoker() {
   expect ask("LIMIT 85 3") == ["OK"]
@@ -433,6 +460,17 @@ test "a week with a shift that the clocks skip isn't called within the limit" {
     ]
     expect ask("WEEK REPORT 2026-03-29")[2]
       == "stoker unknown 2026-03-30 press 100.0% >=0.1% >=51.3 1 0 0 2 0"
+  })
+}
+
+test "a change to or from a week with a skipped shift has no known effect" {
+  with_server(() => {
+    set_up_stoker()
+    no_answer = "change unknown, since the clocks skip a whole shift"
+    expect ask("WEEK WHATIF stoker 2026-03-29 off / 02:10 press 02:11 / 5x off").has(no_answer)
+
+    expect ask("ROTA minder 2026-03-30 02:10 press 02:11 / 6x off") == ["OK"]
+    expect ask("WEEK WHATIF minder 2026-03-29 2x 02:10 press 02:11 / 5x off").has(no_answer)
   })
 }
 

@@ -18,6 +18,7 @@ pub type Request =
   | what_if(job: Name, date: Date, proposed: Shift)
   | report_week(from: Date)
   | report_job_week(job: Name, from: Date)
+  | what_if_week(job: Name, from: Date, proposed: Rota)
 
 // Returns the token in a connection's first line.
 pub fn parse_sign_in(line: [u8]) -> Text? {
@@ -41,6 +42,8 @@ pub fn parse(line: [u8]) -> Request fails Rejection {
       :what_if(parse_name(job), parse_date(date), rota.parse_shift(words[3..]))
     ["WEEK", "REPORT", from] => :report_week(parse_date(from))
     ["WEEK", "JOB", job, from] => :report_job_week(parse_name(job), parse_date(from))
+    ["WEEK", "WHATIF", job, from, ..] =>
+      :what_if_week(parse_name(job), parse_date(from), rota.parse_rota(words[4..]))
     ["LIMIT" | "ROTA" | "DROP" | "JOBS" | "ROTAS" | "REPORT" | "JOB" | "WHATIF" | "WEEK", ..] =>
       fail :arguments
     else => fail :unknown
@@ -64,4 +67,7 @@ expect parse("ROTA fitter 2027-02-01") fails :shift
 expect parse(each("ROTA fitter", "JOBS now", "ROTAS")) fails :arguments
 expect parse("WEEK {each("", "JOBS", "JOB fitter", "JOB fitter 2027-02-01 now")}") fails :arguments
 expect parse("WEEK {each("REPORT", "REPORT 2027-02-01 now", "2027-02-01")}") fails :arguments
+expect parse("WEEK WHATIF {each("", "fitter")}") fails :arguments
+expect parse("WEEK WHATIF fitter 2027-02-01") fails :shift
+expect parse("WEEK WHATIF fitter 2027-02-01 57x off") fails :pattern
 expect parse(each("", "jobs", "GET / HTTP/1.1")) fails :unknown

@@ -37,6 +37,7 @@ test "each kind of report is refused once its task has been canceled" {
       expect today.what_if("setter", minute_in("weld")) fails Rejection.stopping
       expect this_week.summary() fails Rejection.stopping
       expect this_week.job_report("setter") fails Rejection.stopping
+      expect this_week.what_if("setter", :works(minute_in("weld"))) fails Rejection.stopping
     })
   }
 }
@@ -48,6 +49,13 @@ test "readings that can't be read from the disk aren't taken for unmeasured minu
     today = day_of_one_job()
     expect today.job_report("setter").has("verdict within")
     expect today.what_if("setter", minute_in("weld")) fails error.Error { status: 503, .. }
+
+    this_week = week_from(first_day, Zone.new_utc())
+    expect this_week.job_report("setter").has("verdict unknown")
+    expect this_week.what_if("setter", :works(minute_in("weld"))) fails error.Error {
+      status: 503,
+      ..,
+    }
   }
 }
 
@@ -126,7 +134,9 @@ fn each_report(period: Period) -> List<Text> {
     }
     :week => {
       this_week = week_from(first_day, Zone.new_utc())
-      this_week.job_report("job0") + this_week.summary()
+      this_week.job_report("job0")
+        + this_week.what_if("job0", :works(minute_in("job1")))
+        + this_week.summary()
     }
   }
 }

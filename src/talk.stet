@@ -108,6 +108,7 @@ fn respond(request: Request, clocks: Zone) -> List<Text> {
     :what_if(job, date, proposed) => reports.day(date, clocks).what_if(job, proposed)
     :report_week(from) => reports.week_from(from, clocks).summary()
     :report_job_week(job, from) => reports.week_from(from, clocks).job_report(job)
+    :what_if_week(job, from, proposed) => reports.week_from(from, clocks).what_if(job, proposed)
   }
 }
 

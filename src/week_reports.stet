@@ -49,6 +49,19 @@ pub fn Week.job_report(self, job: Name) -> List<Text> {
   [@heading()] + layout.week_breakdown(@assess(shifts), @first.criterion)
 }
 
+// Compares a job's week with a pattern that begins on the week's first day, on the same readings.
+pub fn Week.what_if(self, job: Name, proposed: Rota) -> List<Text> {
+  (current_shifts, proposed_shifts) = (@shifts_of(job), @shifts_under(proposed))
+  if current_shifts.is_empty() or proposed_shifts.is_empty() { fail Rejection.no_shift_in_week }
+  before = @assess(current_shifts)
+  after = @assess(proposed_shifts)
+  [@heading(), "current"]
+    + layout.week_breakdown(before, @first.criterion)
+    + ["proposed {proposed.words()}"]
+    + layout.week_breakdown(after, @first.criterion)
+    + [layout.change(week.add_up(before).total, week.add_up(after).total, :week)]
+}
+
 fn Week.heading(self) -> Text {
   "{@first.date} to {@last}, {@first.criterion.description(:week)}"
 }
@@ -56,6 +69,15 @@ fn Week.heading(self) -> Text {
 fn Week.shifts_of(self, job: Name) -> List<DatedShift> {
   @first.date.through(@last).filter_map(date => {
     DatedShift { date, shift: try @first.state.shift_on(job, date) }
+  })
+}
+
+fn Week.shifts_under(self, proposed: Rota) -> List<DatedShift> {
+  @first.date.through(@last).filter_map(date => {
+    DatedShift {
+      date,
+      shift: try proposed.shift_after(date.day_number() - @first.date.day_number()),
+    }
   })
 }
 

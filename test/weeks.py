@@ -123,6 +123,39 @@ def report_the_week(server):
     server.expect("WEEK JOB setter 2024-01-08", SETTERS_WEEK)
 
 
+def propose_patterns(server):
+    rotas = server.ask("ROTAS loader")
+    day_headings = "date verdict main_source share dose 8h_dB measured unmeasured overloaded"
+    area_headings = "area share dose 40h_dB measured unmeasured overloaded"
+    days = [f"2024-01-{day:02} within press 100.0% 100.0% 85.0 120 0 0" for day in range(8, 14)]
+    current = [HEADING, "current", day_headings, *days, "verdict over", area_headings]
+    current += ["press 100.0% 120.0% 85.8 720 0 0", "TOTAL 120.0% 85.8 720 0 0"]
+
+    assert server.rows("WEEK WHATIF loader 2024-01-08 5x 06:00 press 08:00 / 2x off") == current + [
+        "proposed 5x 06:00 press 08:00 / 2x off",
+        day_headings,
+        *days[:5],
+        "verdict within",
+        area_headings,
+        "press 100.0% 100.0% 85.0 600 0 0",
+        "TOTAL 100.0% 85.0 600 0 0",
+        "change -20.0% of a full dose",
+        "OK",
+    ]
+    assert server.rows("WEEK WHATIF loader 2024-01-08 06:00 yard 08:00") == current + [
+        "proposed 06:00 yard 08:00",
+        day_headings,
+        *[f"2024-01-{day:02} unknown - - >=0.0% - 0 120 0" for day in range(8, 15)],
+        "verdict unknown",
+        area_headings,
+        "yard - >=0.0% - 0 840 0",
+        "TOTAL >=0.0% - 0 840 0",
+        "change unknown, since some minutes are unmeasured or overloaded",
+        "OK",
+    ]
+    server.expect("ROTAS loader", rotas)
+
+
 def change_a_rota_in_midweek(server):
     server.expect("ROTA setter 2024-01-10 off", "OK\n")
     rows = server.rows("WEEK JOB setter 2024-01-08")
@@ -156,6 +189,7 @@ def refuse_bad_patterns(server):
 
 
 def refuse_bad_weeks(server):
+    server.expect_refusal("WEEK WHATIF loader 2024-01-08 7x off / 06:00 press 08:00", "no_shift")
     server.expect_refusal("WEEK REPORT 9999-12-26", "far")
     server.expect_refusal("WEEK", "arguments")
     server.expect_refusal("WEEK JOBS", "arguments")
@@ -173,6 +207,7 @@ def main():
 
         set_patterns(server)
         report_the_week(server)
+        propose_patterns(server)
         change_a_rota_in_midweek(server)
         overload_after_the_last_midnight(server)
         refuse_bad_patterns(server)
