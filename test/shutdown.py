@@ -11,7 +11,7 @@ TOKEN = "ann-0123456789abcdef"
 STOPPING = b"ERR stopping: the server is shutting down\n"
 
 # Together the reports need about a minute, and a shutdown waits four seconds.
-JOBS, HYGIENISTS = 1000, 40
+JOBS, HYGIENISTS, WEEKLY_HYGIENISTS = 1000, 40, 5
 
 
 def start_server():
@@ -62,6 +62,9 @@ def main():
         waiting = [sign_in() for _ in range(HYGIENISTS)]
         for stream in waiting:
             send(stream, "REPORT 1970-01-01")
+        for _ in range(WEEKLY_HYGIENISTS):
+            waiting.append(sign_in())
+            send(waiting[-1], "WEEK REPORT 1970-01-01")
         time.sleep(0.5)
         server.terminate()
 

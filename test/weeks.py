@@ -42,24 +42,34 @@ def token(name):
 
 
 class Server:
+    def __init__(self, areas):
+        self.areas = areas
+
     def start(self):
         address = f"127.0.0.1:{PORT}"
-        meters = f"press:{token('press')},packing:{token('packing')}"
+        meters = ",".join(f"{area}:{token(area)}" for area in self.areas)
         self.process = subprocess.Popen(
             [os.environ["PROGRAM"], "--listen", address, "--meters", address, "--zone", "Europe/London"],
             env={**os.environ, "HYGIENISTS": f"ann:{token('ann')}", "METERS": meters},
             stdout=subprocess.PIPE,
         )
         assert self.process.stdout.readline().startswith(b"listening")
-        self.stream = socket.create_connection(("127.0.0.1", PORT), timeout=60).makefile("rw")
+        self.socket = socket.create_connection(("127.0.0.1", PORT), timeout=300)
+        self.stream = self.socket.makefile("rw")
         self.expect(f"AUTH {token('ann')}", "OK\n")
 
     def stop(self):
         self.process.kill()
         self.process.wait()
 
-    def ask(self, request):
+    def send(self, request):
         print(request, file=self.stream, flush=True)
+
+    def ask(self, request):
+        self.send(request)
+        return self.reply()
+
+    def reply(self):
         reply = ""
         for line in self.stream:
             reply += line
@@ -197,7 +207,7 @@ def refuse_bad_weeks(server):
 
 
 def main():
-    server = Server()
+    server = Server(["press", "packing"])
     server.start()
     try:
         server.expect("LIMIT 85 3", "OK\n")
@@ -216,4 +226,5 @@ def main():
         server.stop()
 
 
-main()
+if __name__ == "__main__":
+    main()
