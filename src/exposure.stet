@@ -68,6 +68,17 @@ pub spec fn is_main_source(named: Source?, shift: [ShiftMinute], criterion: Crit
     and every minute in shift { dose_in(minute.area, shift, criterion) <= main.tally.dose }
 }
 
+// What a week relies on in a day's exposure.
+pub spec fn Exposure.is_sound(self) -> Bool {
+  @total.dose >= 0
+    and @total.measured >= 0
+    and @total.unmeasured >= 0
+    and @total.overloaded >= 0
+    and @total.skipped_shifts == (if @total.measured + @total.unmeasured == 0 { 1 } else { 0 })
+    and (@verdict is :over) == (@total.dose > full_dose)
+    and @as_visited.sum(source => source.tally.dose) == @total.dose
+}
+
 // ## Assessing a shift
 
 pub fn assess(shift: [ShiftMinute], criterion: Criterion) -> Exposure {
@@ -109,6 +120,7 @@ pub fn assess(shift: [ShiftMinute], criterion: Criterion) -> Exposure {
   }
 
   claim is_main_source(result.main_source(), shift, criterion)
+  claim is_permutation(result.as_visited, result.sources) and result.is_sound()
 
   var total = Tally { skipped_shifts: if shift.is_empty() { 1 } else { 0 } }
   var by_area = Map<Name, Tally>()

@@ -26,12 +26,29 @@ pub data Part { days: PartLength, shift: Shift? }
 
 pub data Pattern { parts: List<Part> } where 1 <= parts.sum(part => part.days) <= max_pattern_days
 
+spec fn Pattern.length(self) -> Int { @parts.sum(part => part.days) }
+
+spec fn Pattern.days_before(self, index: Int) -> Int {
+  require 0 <= index <= @parts.size
+
+  @parts[..index].sum(part => part.days)
+}
+
 // A pattern of one day is kept as `off` or `works`, which is how rotas have always been saved.
 pub type Rota = off | works(Shift) | repeats(Pattern)
 
 // The shift that begins some days after the rota does, unless that day is off.
 pub fn Rota.shift_after(self, days: Int) -> Shift? {
   require days >= 0
+  claim match self {
+    :off => result is none
+    :works(shift) => result == shift
+    :repeats(pattern) => every i, part in pattern.parts {
+      if pattern.days_before(i) <= days % pattern.length() < pattern.days_before(i + 1) {
+        result == part.shift
+      }
+    }
+  }
 
   match self {
     :off => none
@@ -44,7 +61,9 @@ fn Pattern.shift_after(self, days: Int) -> Shift? {
   require days >= 0
 
   var left = days % @parts.sum(part => part.days)
-  for part in @parts {
+  for at, part in @parts {
+    invariant 0 <= left == days % @length() - @days_before(at)
+
     if left < part.days { return part.shift }
     left -= part.days
   }

@@ -1,5 +1,5 @@
 import ./decibels { Level }
-import ./dose { Criterion, full_dose }
+import ./dose { Criterion }
 import ./exposure { ShiftMinute }
 import ./minutes { Minute }
 
@@ -14,7 +14,7 @@ fn january(day: Int) -> Date { Date.of(2027, 1, day) else panic("a bad date in a
 // The shifts are on successive days from January 1.
 fn worked(shifts: [List<ShiftMinute>], criterion: Criterion = niosh) -> List<WorkedDay> {
   List.filled_by(shifts.size, i => {
-    WorkedDay { date: january(1 + i), assessed: exposure.assess(shifts[i], criterion) }
+    WorkedDay(january(1 + i), exposure.assess(shifts[i], criterion))
   })
 }
 

@@ -85,7 +85,7 @@ fn Week.assess(self, shifts: [DatedShift]) -> List<WorkedDay> {
   var days = List<WorkedDay>()
   for dated in shifts {
     assessed = Day { ..@first, date: dated.date }.assess(dated.shift)
-    days.push(WorkedDay { date: dated.date, assessed })
+    days.push(WorkedDay(dated.date, assessed))
   }
 
   days
