@@ -1,5 +1,5 @@
 # Factory noise dose collector
-A server that works out each job's daily noise dose. Meters send sound levels by UDP, and a hygienist connects by TCP to set the limit and the rotas, read reports and try out changes.
+A server that works out each job's daily and weekly noise dose. Meters send sound levels by UDP, and a hygienist connects by TCP to set the limit and the rotas, read reports and try out changes.
 
 ## Try it
 Build it with `stet build`, and start it. Each meter has a token, which names its area. Use random tokens of 16 to 400 bytes, with no spaces.
@@ -121,22 +121,32 @@ The proofs take the store and the time zone library at their word, and a claim a
 - REPORT has a row for each job that was found to have a shift, or else is refused. Its rows share one limit and one set of rotas. Finding the jobs and their shifts is only tested.
 - JOB and WHATIF show each shift with its own assessment.
 
+**Patterns and weeks**
+- A day gets the part of its pattern that it falls in, counting the days since the pattern began and starting again at its end.
+- A job's week has just the shifts that JOB would find on its seven days, each once, and a proposal's has just those of its pattern. Each day is assessed as in JOB.
+- A week's dose and its three counts of minutes are the sums of its days'. It's `over` exactly when that dose is above five days' allowance. Otherwise it's `within` exactly when every shift has a minute and none has an unmeasured or overloaded one.
+- Each of its days' areas is listed once, with the sums of that area's doses and counts. The doses add up to the total, and go from largest to smallest.
+- A job's row in WEEK REPORT has that verdict, dose and counts. It's `within` only if every second of every shift is saved with no overload. `days_over` is the number of shifts whose saved readings are above 100%, and `worst_day` is the earliest day that no other exceeds, unless every dose is zero.
+- WEEK REPORT has a row for each job that was found to have a shift in the week, or else is refused. Its rows share one limit and one set of rotas.
+- WEEK JOB lays out the job's own days, and WEEK WHATIF those and then the proposal's.
+
 **The formula**
 - Eight hours at the limit is exactly 100%. From the limit up, a rise by the exchange rate doubles a second's dose. At any level, a louder second adds at least as much as a quieter one.
-- Rounding never takes a dose that's over 100% down to 100.0%.
+- Rounding never takes a day's or a week's dose that's over 100% down to 100.0%.
 
 **Access and changes**
 - Commands are served only after a token was accepted, and nothing else can read the saved data for a reply or set the limit or a rota.
 - A reply to a datagram is made only if its token was accepted. A reading is saved only from a datagram, and under the area that its token names.
-- A reading, a limit or a rota is confirmed only after the store said that this very change was saved. No other command changes anything, WHATIF included. Setting or dropping a rota leaves the other rotas, the limit and the readings alone.
+- A reading, a limit or a rota is confirmed only after the store said that this very change was saved. No other command changes anything, WHATIF and WEEK WHATIF included. Setting or dropping a rota leaves the other rotas, the limit and the readings alone.
 
 ## What's only tested
 - The formula's other values, which are compared with floating point at every level and exchange rate, for three limits.
 - Parsing, and that the reading or report is the one that was parsed. Refusing a reading from the future.
 - Sending the replies: that a refused or failed command gets `ERR` and not `OK`, and that a stranger's datagram goes unanswered.
-- Finding the jobs and the rota that's in force on a day, which are compared with a plain list, and using the limit that's chosen now.
+- Finding the jobs and the rota that's in force on a day, which are compared with a plain list, counting the days since that rota began, and using the limit that's chosen now.
 - Times that the clocks skip, at every jump of every zone from 2000 to 2039.
 - Laying out reports, including shares, `8h_dB`, the order of jobs and WHATIF's figure. test/full_size.py compares a report of 1,000 jobs from the built server with a plain model.
+- Laying out a week, including its `>=` marks, `40h_dB`, the order of jobs and of equal areas, and WEEK WHATIF's figure. test/weeks.py runs the owner's cases on the built server, and test/week_model.py compares random patterns for 1,000 jobs with a plain model. slow/largest_week.sh, which the gate doesn't run, gives all of them the longest week.
 - That confirmed readings survive crashes, power failures and a bad disk, and that the limit and rotas survive a power failure. That a report fails, and a meter gets `ERR down`, if saved readings can't be read. That a report is finished if the server is only busy or the store is rewriting its files.
 - That a meter's token isn't taken for a hygienist's, or the other way round. That replies to meters and strangers don't depend on what's saved, and that no token is logged or saved.
 - That a report which a shutdown cuts short gets `ERR stopping` and none of its rows, which test/shutdown.py checks on the built server.

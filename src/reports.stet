@@ -8,7 +8,7 @@ import server/saved_state
 import server/store
 import ./calendar { Stay }
 import ./dose { Criterion, full_dose }
-import ./exposure { Exposure, ShiftMinute }
+import ./exposure { Exposure, ShiftMinute, Tally }
 import ./layout { JobRow, WeekRow }
 import ./names { Name }
 import ./rejection { Rejection }
@@ -150,6 +150,15 @@ spec fn is_all_heard(state: State, stays: [Stay]) -> Bool {
   }
 }
 
+// Whether a tally counts each saved minute of the stays once, and so misses no gap or overload.
+spec fn is_counted(total: Tally, state: State, stays: [Stay]) -> Bool {
+  minutes = saved_minutes(state, stays)
+  total.measured == minutes.count(minute => exposure.is_fully_heard(minute.heard))
+    and total.measured + total.unmeasured == minutes.size
+    and total.overloaded == minutes.count(minute => minute.heard.overloaded)
+    and (total.unmeasured > 0 or total.overloaded > 0 or is_all_heard(state, stays))
+}
+
 fn Day.assess(self, shift: Shift) -> Exposure {
   // It assesses just what's saved, so all that's claimed of `exposure.assess` holds of that.
   claim if succeeds and calendar.stays(shift, @date, @clocks) returns stays {
@@ -164,6 +173,12 @@ fn Day.assess(self, shift: Shift) -> Exposure {
       and exposure.is_main_source(result.main_source(), saved_minutes(@state, stays), @criterion)
   }
 
+  // A week adds up these counts.
+  claim if succeeds { result.is_sound() }
+  claim if succeeds {
+    calendar.stays(shift, @date, @clocks) returns stays and is_counted(result.total, @state, stays)
+  }
+
   // Nobody is told that they're safe on the strength of another area's or minute's readings.
   claim if succeeds and calendar.stays(shift, @date, @clocks) returns stays {
     if result.verdict is :within { is_all_heard(@state, stays) }
@@ -176,7 +191,12 @@ fn Day.assess(self, shift: Shift) -> Exposure {
   }
 
   prove minutes == saved_minutes(@state, stays)
-  exposure.assess(minutes, @criterion)
+  assessed = exposure.assess(minutes, @criterion)
+  prove assessed.total.unmeasured > 0
+    or every minute in minutes { exposure.is_fully_heard(minute.heard) }
+  prove assessed.total.overloaded > 0 or every minute in minutes { not minute.heard.overloaded }
+  prove is_counted(assessed.total, @state, stays)
+  assessed
 }
 
 fn shift_minutes(state: State, stays: [Stay]) -> List<ShiftMinute> {

@@ -8,6 +8,10 @@ pub type Week { first: Day, last: Date }
 data DatedShift { date: Date, shift: Shift }
 
 pub fn week_from(date: Date, clocks: Zone) -> Week {
+  claim if succeeds {
+    result.first.date == date and result.last.day_number() == date.day_number() + 6
+  }
+
   Week { first: day(date, clocks), last: date.plus_days(6) else fail Rejection.far_week }
 }
 
@@ -15,8 +19,32 @@ fn Week.with_latest_readings(self) -> Week { Week { ..self, first: @first.with_l
 
 // Every job that has a shift in the week.
 pub fn Week.summary(self) -> List<Text> {
+  // A report that's cut short is refused, since it could pass for a whole one.
+  claim before layout.week_summary(listed, _) {
+    listed.map(row => row.figures.job)
+      == @first.state.jobs().filter(job => not @shifts_of(job).is_empty())
+  }
+
+  // Each row is laid out just as it was assessed.
+  claim before layout.week_summary(listed, _) {
+    every row in listed {
+      any Week.row(_, _, _) returned assessed { assessed == row }
+    }
+  }
+
+  // Only the readings may be newer than the report.
+  claim before Week.row(latest, job, shifts) {
+    latest.first.criterion == @first.criterion
+      and identical(latest.first.clocks, @first.clocks)
+      and shifts == @shifts_of(job)
+  }
+
   var rows = List<WeekRow>()
-  for job in @first.state.jobs() {
+  jobs = @first.state.jobs()
+  for at, job in jobs {
+    invariant rows.map(row => row.figures.job)
+      == jobs[..at].filter(each => not @shifts_of(each).is_empty())
+
     // Readings go on being saved during a long report.
     if not tasks.yield_now() { fail Rejection.stopping }
     shifts = @shifts_of(job)
@@ -28,6 +56,37 @@ pub fn Week.summary(self) -> List<Text> {
 }
 
 fn Week.row(self, job: Name, shifts: [DatedShift]) -> WeekRow {
+  claim if succeeds { result.figures.job == job and result.shifts == shifts.size }
+
+  // Its figures are those of the days' assessments.
+  claim if succeeds {
+    any Week.assess(_, assessed) returned days {
+      assessed == shifts
+        and week.is_total_of(result.figures.total, days)
+        and (result.figures.verdict is :over) == (week.total_dose(days) > 5 * full_dose)
+        and result.figures.verdict == week.add_up(days).verdict
+        and result.figures.main_source == week.add_up(days).main_source()
+        and result.worst_day == week.worst_day(days)
+    }
+  }
+
+  // Nobody is told that their week was safe unless every second of every shift was heard.
+  claim if succeeds and result.figures.verdict is :within {
+    every dated in shifts {
+      calendar.stays(dated.shift, dated.date, @first.clocks) returns stays
+        and is_all_heard(@first.state, stays)
+        and not saved_minutes(@first.state, stays).is_empty()
+    }
+  }
+
+  // A quiet week never hides a loud day.
+  claim if succeeds {
+    result.days_over == shifts.count(dated => {
+      calendar.stays(dated.shift, dated.date, @first.clocks) returns stays
+        and exposure.dose_of(saved_minutes(@first.state, stays), @first.criterion) > full_dose
+    })
+  }
+
   days = @assess(shifts)
   whole = week.add_up(days)
   WeekRow {
@@ -44,6 +103,10 @@ fn Week.row(self, job: Name, shifts: [DatedShift]) -> WeekRow {
 }
 
 pub fn Week.job_report(self, job: Name) -> List<Text> {
+  claim before layout.week_breakdown(shown, _) {
+    any Week.assess(_, shifts) returned days { shifts == @shifts_of(job) and days == shown }
+  }
+
   shifts = @shifts_of(job)
   if shifts.is_empty() { fail Rejection.no_shift_in_week }
   [@heading()] + layout.week_breakdown(@assess(shifts), @first.criterion)
@@ -51,6 +114,17 @@ pub fn Week.job_report(self, job: Name) -> List<Text> {
 
 // Compares a job's week with a pattern that begins on the week's first day, on the same readings.
 pub fn Week.what_if(self, job: Name, proposed: Rota) -> List<Text> {
+  claim saved_state.Database.change never called
+
+  // The job's own week is laid out first, and then the proposal's.
+  claim before layout.week_breakdown(shown, _) {
+    any Week.assess(_, shifts) returned days {
+      days == shown
+        and shifts
+          == if layout.week_breakdown called { @shifts_under(proposed) } else { @shifts_of(job) }
+    }
+  }
+
   (current_shifts, proposed_shifts) = (@shifts_of(job), @shifts_under(proposed))
   if current_shifts.is_empty() or proposed_shifts.is_empty() { fail Rejection.no_shift_in_week }
   before = @assess(current_shifts)
@@ -66,13 +140,53 @@ fn Week.heading(self) -> Text {
   "{@first.date} to {@last}, {@first.criterion.description(:week)}"
 }
 
+// ## From rotas to days
+
+spec fn Week.has(self, date: Date) -> Bool {
+  @first.date.day_number() <= date.day_number() <= @last.day_number()
+}
+
+// Whether each shift begins on a later date than those before it.
+spec fn is_in_order(shifts: [DatedShift]) -> Bool {
+  every j, later in shifts {
+    every earlier in shifts[..j] { earlier.date.day_number() < later.date.day_number() }
+  }
+}
+
 fn Week.shifts_of(self, job: Name) -> List<DatedShift> {
+  // These are the shifts that JOB would show on the week's days, each once.
+  claim every dated in result {
+    @has(dated.date) and @first.state.shift_on(job, dated.date) == dated.shift
+  }
+
+  claim every date: Date {
+    if @has(date) and @first.state.shift_on(job, date) is not none {
+      any dated in result { dated.date == date }
+    }
+  }
+
+  claim is_in_order(result)
+
   @first.date.through(@last).filter_map(date => {
     DatedShift { date, shift: try @first.state.shift_on(job, date) }
   })
 }
 
 fn Week.shifts_under(self, proposed: Rota) -> List<DatedShift> {
+  claim every dated in result {
+    @has(dated.date)
+      and proposed.shift_after(dated.date.day_number() - @first.date.day_number()) == dated.shift
+  }
+
+  claim every date: Date {
+    if @has(date)
+        and proposed.shift_after(date.day_number() - @first.date.day_number()) is not none {
+      any dated in result { dated.date == date }
+    }
+  }
+
+  claim is_in_order(result)
+
   @first.date.through(@last).filter_map(date => {
     DatedShift {
       date,
@@ -81,9 +195,44 @@ fn Week.shifts_under(self, proposed: Rota) -> List<DatedShift> {
   })
 }
 
+// Whether a day has the date of a shift, and the dose and the counts of what's saved of its stays.
+spec fn Week.matches_readings(self, worked: WorkedDay, date: Date, stays: [Stay]) -> Bool {
+  worked.date == date
+    and worked.assessed.total.dose
+      == exposure.dose_of(saved_minutes(@first.state, stays), @first.criterion)
+    and is_counted(worked.assessed.total, @first.state, stays)
+}
+
+spec fn Week.is_days_assessment(self, dated: DatedShift, figures: Exposure) -> Bool {
+  any Day.assess(that_day, shift) returned assessed {
+    identical(that_day, Day { ..@first, date: dated.date })
+      and shift == dated.shift
+      and assessed == figures
+  }
+}
+
 fn Week.assess(self, shifts: [DatedShift]) -> List<WorkedDay> {
+  claim if succeeds {
+    result.size == shifts.size and every i, dated in shifts {
+      calendar.stays(dated.shift, dated.date, @first.clocks) returns stays
+        and @matches_readings(result[i], dated.date, stays)
+    }
+  }
+
+  // Each day has the assessment that JOB would show, areas and all.
+  claim if succeeds {
+    every i, dated in shifts { @is_days_assessment(dated, result[i].assessed) }
+  }
+
   var days = List<WorkedDay>()
-  for dated in shifts {
+  for at, dated in shifts {
+    invariant days.size == at and every i, done in shifts[..at] {
+      calendar.stays(done.shift, done.date, @first.clocks) returns stays
+        and @matches_readings(days[i], done.date, stays)
+    }
+
+    invariant every i, done in shifts[..at] { @is_days_assessment(done, days[i].assessed) }
+
     assessed = Day { ..@first, date: dated.date }.assess(dated.shift)
     days.push(WorkedDay(dated.date, assessed))
   }
