@@ -151,9 +151,10 @@ spec fn is_all_heard(state: State, stays: [Stay]) -> Bool {
 }
 
 // Whether a tally counts each saved minute of the stays once, and so misses no gap or overload.
-spec fn is_counted(total: Tally, state: State, stays: [Stay]) -> Bool {
+spec fn is_counted(total: Tally, state: State, stays: [Stay], criterion: Criterion) -> Bool {
   minutes = saved_minutes(state, stays)
-  total.measured == minutes.count(minute => exposure.is_fully_heard(minute.heard))
+  total.dose == exposure.dose_of(minutes, criterion)
+    and total.measured == minutes.count(minute => exposure.is_fully_heard(minute.heard))
     and total.measured + total.unmeasured == minutes.size
     and total.overloaded == minutes.count(minute => minute.heard.overloaded)
     and (total.unmeasured > 0 or total.overloaded > 0 or is_all_heard(state, stays))
@@ -173,10 +174,11 @@ fn Day.assess(self, shift: Shift) -> Exposure {
       and exposure.is_main_source(result.main_source(), saved_minutes(@state, stays), @criterion)
   }
 
-  // A week adds up these counts.
+  // A week adds up these figures.
   claim if succeeds { result.is_sound() }
   claim if succeeds {
-    calendar.stays(shift, @date, @clocks) returns stays and is_counted(result.total, @state, stays)
+    calendar.stays(shift, @date, @clocks) returns stays
+      and is_counted(result.total, @state, stays, @criterion)
   }
 
   // Nobody is told that they're safe on the strength of another area's or minute's readings.
@@ -195,7 +197,7 @@ fn Day.assess(self, shift: Shift) -> Exposure {
   prove assessed.total.unmeasured > 0
     or every minute in minutes { exposure.is_fully_heard(minute.heard) }
   prove assessed.total.overloaded > 0 or every minute in minutes { not minute.heard.overloaded }
-  prove is_counted(assessed.total, @state, stays)
+  prove is_counted(assessed.total, @state, stays, @criterion)
   assessed
 }
 

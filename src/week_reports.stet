@@ -195,47 +195,47 @@ fn Week.shifts_under(self, proposed: Rota) -> List<DatedShift> {
   })
 }
 
-// Whether a day has the date of a shift, and the dose and the counts of what's saved of its stays.
-spec fn Week.matches_readings(self, worked: WorkedDay, date: Date, stays: [Stay]) -> Bool {
-  worked.date == date
-    and worked.assessed.total.dose
-      == exposure.dose_of(saved_minutes(@first.state, stays), @first.criterion)
-    and is_counted(worked.assessed.total, @first.state, stays)
+// Whether a day has the date of a shift, and the dose and the counts of that shift's saved
+// readings.
+spec fn Week.matches_readings(self, dated: DatedShift, worked: WorkedDay) -> Bool {
+  opaque
+
+  worked.date == dated.date
+    and calendar.stays(dated.shift, dated.date, @first.clocks) returns stays
+    and is_counted(worked.assessed.total, @first.state, stays, @first.criterion)
 }
 
-spec fn Week.is_days_assessment(self, dated: DatedShift, figures: Exposure) -> Bool {
+// Whether a day has the assessment that JOB would show, areas and all.
+spec fn Week.matches_day(self, dated: DatedShift, worked: WorkedDay) -> Bool {
   any Day.assess(that_day, shift) returned assessed {
     identical(that_day, Day { ..@first, date: dated.date })
       and shift == dated.shift
-      and assessed == figures
+      and assessed == worked.assessed
   }
 }
 
 fn Week.assess(self, shifts: [DatedShift]) -> List<WorkedDay> {
   claim if succeeds {
-    result.size == shifts.size and every i, dated in shifts {
-      calendar.stays(dated.shift, dated.date, @first.clocks) returns stays
-        and @matches_readings(result[i], dated.date, stays)
-    }
-  }
-
-  // Each day has the assessment that JOB would show, areas and all.
-  claim if succeeds {
-    every i, dated in shifts { @is_days_assessment(dated, result[i].assessed) }
+    result.size == shifts.size
+      and (every i, dated in shifts { @matches_readings(dated, result[i]) })
+      and (every i, dated in shifts { @matches_day(dated, result[i]) })
   }
 
   var days = List<WorkedDay>()
   for at, dated in shifts {
-    invariant days.size == at and every i, done in shifts[..at] {
-      calendar.stays(done.shift, done.date, @first.clocks) returns stays
-        and @matches_readings(days[i], done.date, stays)
-    }
+    invariant days.size == at
+    invariant every i, done in shifts[..at] { @matches_readings(done, days[i]) }
+    invariant every i, done in shifts[..at] { @matches_day(done, days[i]) }
 
-    invariant every i, done in shifts[..at] { @is_days_assessment(done, days[i].assessed) }
-
-    assessed = Day { ..@first, date: dated.date }.assess(dated.shift)
-    days.push(WorkedDay(dated.date, assessed))
+    days.push(@assess_day(dated))
   }
 
   days
+}
+
+fn Week.assess_day(self, dated: DatedShift) -> WorkedDay {
+  claim if succeeds { @matches_readings(dated, result) }
+  claim if succeeds { @matches_day(dated, result) }
+
+  WorkedDay(dated.date, Day { ..@first, date: dated.date }.assess(dated.shift))
 }
