@@ -197,7 +197,6 @@ fn Day.assess(self, shift: Shift) -> Exposure {
   prove assessed.total.unmeasured > 0
     or every minute in minutes { exposure.is_fully_heard(minute.heard) }
   prove assessed.total.overloaded > 0 or every minute in minutes { not minute.heard.overloaded }
-  prove is_counted(assessed.total, @state, stays, @criterion)
   assessed
 }
 

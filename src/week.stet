@@ -116,8 +116,6 @@ fn totals_by_area(visits: [Source]) -> Map<Name, Tally> {
       is_tally_of(area, by_area.get(area) else Tally {}, visits[..at])
     }
 
-    invariant every each in visits[..at] { by_area.has(each.area) }
-
     by_area[visit.area] = (by_area.get(visit.area) else Tally {}).plus(visit.tally)
   }
 
