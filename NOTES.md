@@ -1,7 +1,12 @@
 # Notes
 
 ## Open questions
-None.
+1. Should an assumed level ever let a job be called `within`? As built it doesn't: its minutes are
+   still unmeasured, so by rules 1 and 9 the job is `over` or `unknown`, and WHATIF gives no figure
+   for the change.
+2. Should a figure that rests on an assumed level have a mark of its own? As built it keeps the `>=`
+   of its unmeasured minutes, though it's a lower bound only if the area was at least as loud as
+   assumed. A quieter reading that comes later lowers it, and can end an `over`.
 
 ## Rules that must always hold
 1. A job is never called within the limit if a minute of its shift went unmeasured, if a meter was
@@ -13,12 +18,16 @@ None.
 5. A reading that arrives twice or out of order counts once, and never hides a louder one or an
    overload.
 6. What the server has confirmed is never lost, and trying out a rota changes nothing.
-7. Only a hygienist can see or change rotas and the limit, and only an area's meter can speak for it.
+7. Only a hygienist can see or change rotas, the limit and assumed levels, and only an area's meter
+   can send its readings.
 8. A week's dose and minutes come from exactly the days that JOB would show, each counted once, and
    its areas add up to its total.
 9. A week is never called within the limit if any of its shifts had an unmeasured or overloaded
    minute, or no minute at all.
 10. A quiet week never hides a loud day: every day that's over the limit is counted in `days_over`.
+11. An assumed level never replaces or changes a reading, and adds to a dose only for seconds in its
+    own area that have none.
+12. With no assumed levels, every report is exactly as if there had never been any.
 
 ## Other rules
 - Every level counts toward a dose, however quiet.
@@ -34,6 +43,12 @@ None.
 - The seconds that were heard in an unmeasured minute add to the dose.
 - A rota may name an area that has no meter. Its minutes are unmeasured, as are those that end more
   than a minute from now.
+- A second with no reading adds to the dose at its area's assumed level, if there is one. That goes
+  for every date, so a shift that's still to come can already be `over`.
+- While any area has an assumed level, every report lists them all under its heading, even those
+  that it doesn't use.
+- An assumed level is read like a meter's level or the limit, by its value, so `85.50` is 85.5. It can
+  be set before a limit is chosen. If the name and the level are both bad, the name is refused.
 - There's no default limit, so reports are refused until one is chosen. A new limit or exchange rate
   applies to every day's report, past ones included, and so does a new `--zone`.
 - A rota is a pattern of 1 to 56 days, which begins on the rota's date and repeats by calendar days
@@ -57,13 +72,13 @@ None.
   going through one day's shift before the next, even if they overlap.
 - WHATIF gives a figure for the change only if both shifts are fully measured with no overload. It's
   the difference between the two doses as they're shown.
-- A report uses the limit and the rotas as they were when it began. In REPORT and WEEK REPORT, each
-  job's row counts the readings that were saved by its turn, so one that arrives meanwhile may be in
-  some rows and not in others.
+- A report uses the limit, the rotas and the assumed levels as they were when it began. In REPORT and
+  WEEK REPORT, each job's row counts the readings that were saved by its turn, so one that arrives
+  meanwhile may be in some rows and not in others.
 - A week that runs past the year 9999 gets `ERR far` even if nobody works in it, and so does one with
   a shift that would end after that year.
 - A shutdown gives reports under four seconds to finish. One that's cut short gets `ERR stopping`, and
   none of its rows.
 - Readings are kept for good, and an old one is accepted at any time.
-- There may be 1,000 jobs with 4,000 rotas each. A line may have 4,096 bytes, and a datagram 512. A
-  connection is closed after 15 idle minutes.
+- There may be 1,000 jobs with 4,000 rotas each, and 100 areas with an assumed level. A request's line
+  may have 4,096 bytes, and a datagram 512. A connection is closed after 15 idle minutes.
