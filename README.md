@@ -89,6 +89,7 @@ A request is one line. Its reply is any number of lines and then `OK`, or else `
 | `ROTA job date pattern` | Sets the job's pattern, which begins on that date and repeats until its next rota. |
 | `DROP job date` | Removes the rota that begins on that date. |
 | `JOBS`, `ROTAS job` | List the jobs, or one job's rotas. |
+| `ASSUME area level` | Sets the area's assumed level (0 to 200 dB), or with `none` removes it. Up to 100 areas may have one. `ASSUME` alone lists them. |
 | `REPORT date` | Shows each job's verdict, dose and main source, with the most urgent first. |
 | `JOB job date` | Shows one job's dose, area by area. |
 | `WHATIF job date shift` | Compares the job's shift with a proposed one on that day's readings, and saves nothing. |

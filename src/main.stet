@@ -28,6 +28,8 @@ claim never uses state.State.record except [meters.save]
 claim never uses state.State.set_criterion except [talk.serve_requests]
 claim never uses state.State.set_rota except [talk.serve_requests]
 claim never uses state.State.drop_rota except [talk.serve_requests]
+claim never uses state.State.set_assumed_level except [talk.serve_requests]
+claim never uses state.State.drop_assumed_level except [talk.serve_requests]
 
 data Options is cli.Cli {
   listen: net.Address,  // where hygienists connect, by TCP

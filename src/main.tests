@@ -110,6 +110,46 @@ test "when two hygienists drop a rota at once, one of them is told that it's gon
   })
 }
 
+// ## Assumed levels
+
+test "assumed levels can be set, replaced and removed, and they survive a power failure" {
+  with_server(() => {
+    expect send("ann", "ASSUME") == "OK"
+    for words in ["yard 90", "yard-2 0", "dock 100.5", "yard 94", "canteen 70", "dock none"] {
+      expect send("ann", "ASSUME {words}") == "OK"
+    }
+
+    expect send("ann", "ASSUME dock none") == "ERR missing: that area has no assumed level"
+    expect send("ann", "ASSUME yard 200.1").starts_with("ERR level:")
+
+    power_loss()
+    start([])
+    sign_in("bo")
+    expect send("bo", "ASSUME") == "canteen 70.0\nyard 94.0\nyard-2 0.0\nOK"
+  })
+}
+
+test "a change to an assumed level that can't be saved isn't confirmed or shown" {
+  with_server(() => {
+    expect send("ann", "ASSUME yard 94") == "OK"
+    set_disk_fault(:full)
+    expect send("ann", "ASSUME {each("yard 80", "dock 80", "yard none")}").starts_with("ERR down")
+    expect send("ann", "ASSUME") == "yard 94.0\nOK"
+  })
+}
+
+test "when two hygienists want the last place for an assumed level, one of them gets it" {
+  with_server(() => {
+    for number in 0..99 { expect send("ann", "ASSUME area{number} 80") == "OK" }
+    sign_in("bo")
+    replies =
+      simulate(only: [], () => tasks.map(["ann", "bo"], who => send(who, "ASSUME {who} 80")))
+    expect replies.sorted()
+      == ["ERR full: there's no room for another area with an assumed level", "OK"]
+    expect ask("ASSUME").count(line => line.ends_with(" 80.0")) == 100
+  })
+}
+
 // ## Readings
 
 test "a reading is confirmed, unless it's malformed, from the future or can't be saved" {
@@ -552,7 +592,15 @@ test "a name that isn't UTF-8 is refused as a name, and the connection stays ope
 fn replies_to_outsiders(connection: Str) -> List<Text> {
   at = unix_time("04T22:55")
   readings = ["{at} 60 50 ok", "{at} 60 130 overload", "{at} 60", "{at + 86_400} 60 90 ok"]
-  requests = ["LIMIT", "JOBS", "ROTAS fitter", "JOB fitter 2027-01-04", "DROP fitter 2027-01-04"]
+  requests = [
+    "LIMIT",
+    "JOBS",
+    "ROTAS fitter",
+    "JOB fitter 2027-01-04",
+    "DROP fitter 2027-01-04",
+    "ASSUME",
+    "ASSUME press none",
+  ]
   var replies = readings.map(reading => send_reading("press", reading))
   for i, request in requests {
     replies.push(send_reading("press", request))
@@ -563,12 +611,14 @@ fn replies_to_outsiders(connection: Str) -> List<Text> {
   replies
 }
 
-test "a meter or a stranger can't tell whether there's a limit, a rota or an earlier reading" {
+test "a meter or a stranger can't tell if there's a limit, a rota, an assumed level or a reading" {
   with_server(() => {
     with_nothing_saved = replies_to_outsiders("early")
     set_up_fitter()
+    expect ask("ASSUME press 94") == ["OK"]
     expect replies_to_outsiders("late") == with_nothing_saved
     expect ask("JOBS") == ["fitter", "OK"]
+    expect ask("ASSUME") == ["press 94.0", "OK"]
   })
 }
 

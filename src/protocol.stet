@@ -1,6 +1,6 @@
 // Parses a hygienist's line into a request. README.md describes the commands.
 import time { Date }
-import ./decibels
+import ./decibels { Level }
 import ./dose { Criterion, ExchangeRate, Limit }
 import ./names { Name }
 import ./rejection { Rejection }
@@ -13,6 +13,9 @@ pub type Request =
   | drop_rota(job: Name, from: Date)
   | list_jobs
   | list_rotas(job: Name)
+  | set_assumed_level(area: Name, level: Level)
+  | drop_assumed_level(area: Name)
+  | list_assumed_levels
   | report_day(Date)
   | report_job(job: Name, date: Date)
   | what_if(job: Name, date: Date, proposed: Shift)
@@ -36,6 +39,10 @@ pub fn parse(line: [u8]) -> Request fails Rejection {
     ["DROP", job, from] => :drop_rota(parse_name(job), parse_date(from))
     ["JOBS"] => :list_jobs
     ["ROTAS", job] => :list_rotas(parse_name(job))
+    ["ASSUME", area, "none"] => :drop_assumed_level(parse_name(area))
+    ["ASSUME", area, level] =>
+      :set_assumed_level(parse_name(area), parse_level(level) else fail :level)
+    ["ASSUME"] => :list_assumed_levels
     ["REPORT", date] => :report_day(parse_date(date))
     ["JOB", job, date] => :report_job(parse_name(job), parse_date(date))
     ["WHATIF", job, date, ..] =>
@@ -44,8 +51,8 @@ pub fn parse(line: [u8]) -> Request fails Rejection {
     ["WEEK", "JOB", job, from] => :report_job_week(parse_name(job), parse_date(from))
     ["WEEK", "WHATIF", job, from, ..] =>
       :what_if_week(parse_name(job), parse_date(from), rota.parse_rota(words[4..]))
-    ["LIMIT" | "ROTA" | "DROP" | "JOBS" | "ROTAS" | "REPORT" | "JOB" | "WHATIF" | "WEEK", ..] =>
-      fail :arguments
+    ["LIMIT" | "ROTA" | "DROP" | "JOBS" | "ROTAS" | "ASSUME", ..] => fail :arguments
+    ["REPORT" | "JOB" | "WHATIF" | "WEEK", ..] => fail :arguments
     else => fail :unknown
   }
 }
@@ -57,6 +64,7 @@ fn parse_criterion(limit: Str, exchange_rate: Str) -> Criterion? {
   }
 }
 
+fn parse_level(word: Str) -> Level? { Level.of(try decibels.parse(word)) }
 fn parse_name(word: Str) -> Name fails Rejection { Name.of(word) else fail :name }
 fn parse_date(word: Str) -> Date fails Rejection { Date.parse(word) else fail :date }
 
@@ -65,6 +73,11 @@ expect parse("ROTA fitter 2027-02-30 off") fails :date
 expect parse("ROTA Fitter 2027-02-01 off") fails :name
 expect parse("ROTA fitter 2027-02-01") fails :shift
 expect parse(each("ROTA fitter", "JOBS now", "ROTAS")) fails :arguments
+expect parse("ASSUME yard 0") == :set_assumed_level("yard", 0)
+expect parse("ASSUME none 200") == :set_assumed_level("none", 2_000)
+expect parse("ASSUME yard {each("-0.1", "200.1", "85.25", "loud", "NONE")}") fails :level
+expect parse("ASSUME Yard {each("85", "none", "loud")}") fails :name
+expect parse("ASSUME {each("yard", "none", "yard 85 dB", "yard none now")}") fails :arguments
 expect parse("WEEK {each("", "JOBS", "JOB fitter", "JOB fitter 2027-02-01 now")}") fails :arguments
 expect parse("WEEK {each("REPORT", "REPORT 2027-02-01 now", "2027-02-01")}") fails :arguments
 expect parse("WEEK WHATIF {each("", "fitter")}") fails :arguments

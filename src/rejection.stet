@@ -11,19 +11,24 @@ pub table Rejection | explanation: Str {
   long              | "a shift lasts 24 hours at most, so check the order of its times"
   pattern           | "a pattern has 1 to 56 days and no empty part, as in 5x 06:00 press 14:00 / 2x off"
   limit             | "a limit is 60 to 120 dB and an exchange rate is 2 to 10 dB, to one decimal place"
+  level             | "a level is 0 to 200 dB, to one decimal place"
   no_limit          | "choose a limit and an exchange rate first, as in LIMIT 85 3"
   no_shift          | "that job has no shift that begins on that date"
   no_shift_in_week  | "that job or proposal has no shift that begins in that week"
   missing           | "that job has no such rota"
+  missing_level     | "that area has no assumed level"
   stopping          | "the server is shutting down"
   full              | "there's no room for another job or rota"
+  full_of_levels    | "there's no room for another area with an assumed level"
 }
 
-// A week is refused under the same codes as a day, with an explanation of its own.
+// Some refusals share another's code, and have an explanation of their own.
 pub fn Rejection.code(self) -> Str {
   match self {
     :far_week => "far"
     :no_shift_in_week => "no_shift"
+    :missing_level => "missing"
+    :full_of_levels => "full"
     else => @name
   }
 }

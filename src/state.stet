@@ -2,6 +2,7 @@
 import time { Date }
 import server/saved_state
 import server/store
+import ./decibels { Level }
 import ./dose { Criterion }
 import ./minutes { Minute, MinuteNumber, Reading }
 import ./names { Name }
@@ -11,6 +12,7 @@ import ./rota { Rota, Shift }
 // These quotas bound the size of a reply.
 const max_jobs = 1_000
 const max_rotas_per_job = 4_000
+const max_assumed_areas = 100
 
 pub type State {
   // There's no default, since the law differs from place to place.
@@ -22,7 +24,12 @@ pub type State {
 
   // What each area's meter heard. A minute with no readings has no row.
   heard: store.Table<(Name, MinuteNumber), Minute, store.OnDisk> = store.Table(),
+
+  // The level that the hygienist assumes for an area's seconds that have no reading.
+  assumed: store.Table<Name, Level> = store.Table(),
 }
+
+pub type AssumedLevels = Map<Name, Level>
 
 pub State is store.Tables
 
@@ -89,6 +96,33 @@ pub fn State.drop_rota(edit self, job: Name, from: Date) fails Rejection {
 
   if not @rotas.has((job, from)) { fail :missing }
   @rotas.remove((job, from))
+}
+
+// ## Assumed levels
+
+// They're in order of name.
+pub fn State.assumed_levels(self) -> AssumedLevels { Map.of_pairs(@assumed.all().to_list()) }
+
+spec fn State.differs_only_in_assumed_level(self, was: State, area: Name) -> Bool {
+  identical(self, State { ..was, assumed: @assumed }) and every other: Name {
+    other == area or @assumed.row(other) == was.assumed.row(other)
+  }
+}
+
+pub fn State.set_assumed_level(edit self, area: Name, level: Level) fails Rejection {
+  claim if succeeds { @assumed.row(area) == level }
+  claim @differs_only_in_assumed_level(old self, area)
+
+  if @assumed.size() >= max_assumed_areas and not @assumed.has(area) { fail :full_of_levels }
+  @assumed.put(area, level)
+}
+
+pub fn State.drop_assumed_level(edit self, area: Name) fails Rejection {
+  claim @assumed.row(area) is none
+  claim @differs_only_in_assumed_level(old self, area)
+
+  if not @assumed.has(area) { fail :missing_level }
+  @assumed.remove(area)
 }
 
 // ## Readings

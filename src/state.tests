@@ -1,4 +1,3 @@
-import ./decibels { Level }
 import ./rota { ClockTime, Stint }
 
 const monday = Date { year: 2027, month: 1, day: 4 }
@@ -27,6 +26,17 @@ test "at a quota, a rota can be replaced but not added" {
   expect state.set_rota("weld", monday, :off) fails :full
   state.drop_rota("job1", monday)
   state.set_rota("weld", monday, :off)
+}
+
+test "at the quota, an assumed level can be replaced but not added" {
+  var state = State {}
+  for number in 0..100 { state.set_assumed_level(job_name(number), 850) }
+  expect state.set_assumed_level("yard", 940) fails :full_of_levels
+  state.set_assumed_level("job7", 0)
+  expect state.assumed_levels().size == 100 and state.assumed_levels().get("job7") == 0
+
+  state.drop_assumed_level("job7")
+  state.set_assumed_level("yard", 940)
 }
 
 // The names begin alike, and the dates are in another order by their days or months alone.

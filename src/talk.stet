@@ -9,6 +9,7 @@ import server/config
 import server/listener
 import server/rules
 import server/saved_state
+import ./decibels
 import ./protocol { Request }
 import ./rejection { Rejection }
 import ./reports
@@ -79,7 +80,8 @@ fn refusal(reason: Rejection) -> Text { "ERR {reason.code()}: {reason.explanatio
 // Returns the lines that come before OK.
 fn respond(request: Request, clocks: Zone) -> List<Text> {
   // A change is confirmed only once it's saved, and no other request changes anything.
-  claim if request is :set_criterion(_) | :set_rota(..) | :drop_rota(..) {
+  claim if request is :set_criterion(_) | :set_rota(..) | :drop_rota(..)
+      or request is :set_assumed_level(..) | :drop_assumed_level(_) {
     fails or saved_state.Database.change returned _
   } else {
     saved_state.Database.change never called
@@ -91,6 +93,9 @@ fn respond(request: Request, clocks: Zone) -> List<Text> {
       :set_criterion(criterion) => State.set_criterion(criterion: criterion) returned _
       :set_rota(job, from, rota) => State.set_rota(job: job, from: from, rota: rota) returned _
       :drop_rota(job, from) => State.drop_rota(job: job, from: from) returned _
+      :set_assumed_level(area, level) =>
+        State.set_assumed_level(area: area, level: level) returned _
+      :drop_assumed_level(area) => State.drop_assumed_level(area: area) returned _
       else => true
     }
   }
@@ -103,6 +108,10 @@ fn respond(request: Request, clocks: Zone) -> List<Text> {
     :list_jobs => database.state().jobs().map(job => "{job}")
     :list_rotas(job) =>
       database.state().rotas_of(job).map(((from, rota)) => "{from} {rota.words()}")
+    :set_assumed_level(area, level) => save(state => state.set_assumed_level(area, level))
+    :drop_assumed_level(area) => save(state => state.drop_assumed_level(area))
+    :list_assumed_levels =>
+      database.state().assumed_levels().map((area, level) => "{area} {decibels.text(level)}")
     :report_day(date) => reports.day(date, clocks).summary()
     :report_job(job, date) => reports.day(date, clocks).job_report(job)
     :what_if(job, date, proposed) => reports.day(date, clocks).what_if(job, proposed)
