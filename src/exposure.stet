@@ -1,13 +1,16 @@
 // Adds up the minutes of a shift, and decides whether the job is within the limit.
+import ./decibels { Level }
 import ./dose { Criterion, Dose, full_dose, Period }
 import ./minutes { Minute }
 import ./names { Name }
 
-// Where the job was for one minute of its shift, and what that area's meter heard.
-pub data ShiftMinute { area: Name, heard: Minute }
+// Where the job was for one minute of its shift, what that area's meter heard, and the level that's
+// assumed there. That level adds to the dose, but it doesn't make a minute measured.
+pub data ShiftMinute { area: Name, heard: Minute, assumed: Level? = none }
 
-// The first three counts are of minutes. The dose includes the seconds that were heard in an
-// unmeasured minute, so with any that are unmeasured or overloaded, the real dose is at least this.
+// The first three counts are of minutes. The dose includes the seconds that were heard or assumed
+// in an unmeasured minute, so with any that are unmeasured or overloaded, the real dose is at least
+// this, unless an area was quieter than assumed.
 pub data Tally {
   dose: Dose = 0,
   measured: Int = 0,
@@ -35,20 +38,20 @@ pub spec fn is_fully_heard(minute: Minute) -> Bool {
   every second in 0..60 { minute.levels[second] is not none }
 }
 
-pub spec fn dose_heard(minute: Minute, criterion: Criterion) -> Int {
-  minute.levels.sum(heard => if heard is some(level) {
-    criterion.dose_per_second(level)
-  } else {
-    0
+spec fn dose_during(minute: ShiftMinute, criterion: Criterion) -> Int {
+  minute.heard.levels.sum(heard => match (heard, minute.assumed) {
+    (some(level), _) => criterion.dose_per_second(level)
+    (none, some(assumed)) => criterion.dose_per_second(assumed)
+    (none, none) => 0
   })
 }
 
 pub spec fn dose_of(shift: [ShiftMinute], criterion: Criterion) -> Int {
-  shift.sum(minute => dose_heard(minute.heard, criterion))
+  shift.sum(minute => dose_during(minute, criterion))
 }
 
 spec fn dose_in(area: Name, shift: [ShiftMinute], criterion: Criterion) -> Int {
-  shift.sum(minute => if minute.area == area { dose_heard(minute.heard, criterion) } else { 0 })
+  shift.sum(minute => if minute.area == area { dose_during(minute, criterion) } else { 0 })
 }
 
 // Whether a tally has the dose and the counts of just that area's minutes.
@@ -88,7 +91,7 @@ pub fn assess(shift: [ShiftMinute], criterion: Criterion) -> Exposure {
       and every minute in shift { is_fully_heard(minute.heard) and not minute.heard.overloaded }
   }
 
-  // A job is over the limit as soon as what was heard says so, and is within it once nothing could.
+  // A job is over the limit as soon as its dose says so, and is within it once nothing could.
   claim (result.verdict is :over) == (dose_of(shift, criterion) > full_dose)
   claim if result.verdict is :unknown {
     shift.is_empty()
@@ -137,7 +140,7 @@ pub fn assess(shift: [ShiftMinute], criterion: Criterion) -> Exposure {
     invariant every each in shift[..at] { by_area.has(each.area) }
     invariant every _, each in by_area { each.measured + each.unmeasured > 0 }
 
-    tally = tally_minute(minute.heard, criterion)
+    tally = tally_minute(minute, criterion)
     total = total.plus(tally)
     by_area[minute.area] = (by_area.get(minute.area) else Tally {}).plus(tally)
   }
@@ -153,28 +156,28 @@ pub fn judge(total: Tally, by_area: Map<Name, Tally>, period: Period) -> Exposur
   Exposure { verdict: total.verdict(period), total, sources, as_visited }
 }
 
-// The area that contributes most, unless nothing was heard at all.
+// The area that contributes most, unless nothing was heard or assumed at all.
 pub fn Exposure.main_source(self) -> Source? {
   if @total.dose == 0 { none } else { @sources[0] }
 }
 
-fn tally_minute(minute: Minute, criterion: Criterion) -> Tally {
-  claim result.dose == dose_heard(minute, criterion)
-  claim result.measured == if is_fully_heard(minute) { 1 } else { 0 }
+fn tally_minute(minute: ShiftMinute, criterion: Criterion) -> Tally {
+  claim result.dose == dose_during(minute, criterion)
+  claim result.measured == if is_fully_heard(minute.heard) { 1 } else { 0 }
   claim result.unmeasured == 1 - result.measured
-  claim result.overloaded == if minute.overloaded { 1 } else { 0 }
+  claim result.overloaded == if minute.heard.overloaded { 1 } else { 0 }
 
   var dose: Dose = 0
-  for heard in minute.levels {
-    if heard is some(level) { dose += criterion.dose_per_second(level) }
+  for heard in minute.heard.levels {
+    if (heard else minute.assumed) is some(level) { dose += criterion.dose_per_second(level) }
   }
 
-  measured = if minute.is_measured() { 1 } else { 0 }
+  measured = if minute.heard.is_measured() { 1 } else { 0 }
   Tally {
     dose,
     measured,
     unmeasured: 1 - measured,
-    overloaded: if minute.overloaded { 1 } else { 0 },
+    overloaded: if minute.heard.overloaded { 1 } else { 0 },
   }
 }
 

@@ -1,5 +1,3 @@
-import ./decibels { Level }
-
 const niosh = Criterion { limit: 850, exchange_rate: 30 }
 const osha = Criterion { limit: 900, exchange_rate: 50 }
 
@@ -55,6 +53,27 @@ test "an area where nothing was heard is listed, and is never the main source" {
   expect exposure.sources[1] == Source { area: "yard", tally: Tally { unmeasured: 470 } }
   expect exposure.main_source()?.area == "office"
   expect assess(silent, niosh).main_source() is none
+}
+
+fn assuming(level: Level, shift: [ShiftMinute]) -> List<ShiftMinute> {
+  shift.map(minute => ShiftMinute { ..minute, assumed: level })
+}
+
+test "an assumed level fills just the seconds with no reading, be the others louder or quieter" {
+  var shift = assuming(880, stay("press", 1, none))
+  shift[0].heard.levels[0] = 910
+  shift[0].heard.levels[1] = 0
+  expect assess(shift, niosh).total
+    == Tally { dose: (4 + 58 * 2) * niosh.dose_per_second(850) + 3, unmeasured: 1 }
+
+  heard = stay("press", 480, 850)
+  expect assess(assuming(each(0, 2_000), heard), niosh) == assess(heard, niosh)
+}
+
+test "an assumed level can put a job over the limit, but never within it" {
+  silent = stay("yard", 480, none)
+  expect assess(assuming(each(0, 850), silent), niosh).verdict == :unknown
+  expect assess(assuming(851, silent), niosh).verdict == :over
 }
 
 test "the longest shift at the loudest level fits in a dose" {

@@ -532,6 +532,42 @@ test "a week is refused with no limit, no shift or no room in the calendar" {
   })
 }
 
+// ## Reports with assumed levels
+
+test "an assumed level counts in its own area until a reading comes, and stays unmeasured" {
+  with_server(() => {
+    set_up_fitter()
+    expect ask("ROTA driver 2027-01-04 23:50 dock 00:00 weld 00:20 yard 01:20") == ["OK"]
+    expect ask("ASSUME yard 94") == ["OK"] and ask("ASSUME weld 97") == ["OK"]
+    expect ask("JOB driver 2027-01-04").last_items(7) == [
+      "verdict over",
+      "area share dose 8h_dB measured unmeasured overloaded",
+      "yard 66.7% >=100.0% >=85.0 0 60 0",
+      "weld 33.3% >=50.0% >=82.0 10 10 0",
+      "dock 0.0% >=0.0% - 0 10 0",
+      "TOTAL >=150.0% >=86.8 10 80 0",
+      "OK",
+    ]
+
+    hear("weld", "04T23:10", 10, "94 ok")
+    expect ask("JOB driver 2027-01-04").has("weld 25.0% 33.4% 80.2 20 0 0")
+
+    // None of this shift has passed yet.
+    expect ask("JOB driver 2027-02-01").has("TOTAL >=166.7% >=87.2 0 90 0")
+  })
+}
+
+test "a move to an area with an assumed level isn't called within the limit, or a gain" {
+  with_server(() => {
+    set_up_fitter()
+    expect ask("ASSUME yard 70") == ["OK"]
+    reply = ask("{each("", "WEEK ")}WHATIF fitter 2027-01-04 23:50 yard 00:10")
+    expect reply.last_items(6)[0] == "verdict unknown"
+    expect reply.last_items(6)[2].starts_with("yard 100.0% >=0.")
+    expect reply.has("change unknown, since some minutes are unmeasured or overloaded")
+  })
+}
+
 // ## Starting and stopping
 
 test "it won't start with a badly named area, or a meter that has a hygienist's token" {

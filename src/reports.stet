@@ -1,4 +1,5 @@
-// Builds the reports. Each uses one limit and one set of rotas, whatever changes meanwhile.
+// Builds the reports. Each uses one limit and one set of rotas and assumed levels, whatever changes
+// meanwhile.
 part week_reports
 
 import tasks
@@ -7,21 +8,28 @@ import zone { Zone }
 import server/saved_state
 import server/store
 import ./calendar { Stay }
+import ./decibels { Level }
 import ./dose { Criterion, full_dose }
 import ./exposure { Exposure, ShiftMinute, Tally }
 import ./layout { JobRow, WeekRow }
 import ./names { Name }
 import ./rejection { Rejection }
 import ./rota { Rota, Shift }
-import ./state { database, State }
+import ./state { AssumedLevels, database, State }
 import ./week { WorkedDay }
 
 // The shifts that begin on one date, and all that's needed to assess them.
-pub type Day { date: Date, clocks: Zone, criterion: Criterion, state: Frozen<State> }
+pub type Day {
+  date: Date,
+  clocks: Zone,
+  criterion: Criterion,
+  assumed: AssumedLevels,
+  state: Frozen<State>,
+}
 
 pub fn day(date: Date, clocks: Zone) -> Day {
   state = database.state()
-  Day { date, clocks, criterion: state.chosen_criterion(), state }
+  Day { date, clocks, criterion: state.chosen_criterion(), assumed: state.assumed_levels(), state }
 }
 
 // The store withdraws the readings of an old state when it rewrites its files, so long work has to
@@ -47,6 +55,7 @@ pub fn Day.summary(self) -> List<Text> {
   claim before Day.row(latest, job, shift) {
     latest.date == @date
       and latest.criterion == @criterion
+      and identical(latest.assumed, @assumed)
       and identical(latest.clocks, @clocks)
       and @state.shift_on(job, @date) == shift
   }
@@ -70,10 +79,14 @@ pub fn Day.summary(self) -> List<Text> {
 fn Day.row(self, job: Name, shift: Shift) -> JobRow {
   claim if succeeds { result.job == job }
   claim if succeeds and calendar.stays(shift, @date, @clocks) returns stays {
-    result.total.dose == exposure.dose_of(saved_minutes(@state, stays), @criterion)
+    result.total.dose == exposure.dose_of(saved_minutes(@state, @assumed, stays), @criterion)
       and (result.verdict is :over) == (result.total.dose > full_dose)
       and (result.verdict is not :within or is_all_heard(@state, stays))
-      and exposure.is_main_source(result.main_source, saved_minutes(@state, stays), @criterion)
+      and exposure.is_main_source(
+        result.main_source,
+        saved_minutes(@state, @assumed, stays),
+        @criterion,
+      )
   }
 
   // Its verdict and its counts of minutes are those of the assessment.
@@ -130,14 +143,14 @@ fn Day.section(self, title: Str, shift: Shift, assessed: Exposure) -> List<Text>
 
 // ## From saved readings to a verdict
 
-// What's saved of each minute of the stays, in the area where the job was then.
-spec fn saved_minutes(state: State, stays: [Stay]) -> [ShiftMinute] {
-  stays.flat_map(stay => saved_during(state, stay))
+// What's saved and what's assumed of each minute of the stays, in the area where the job was then.
+spec fn saved_minutes(state: State, assumed: AssumedLevels, stays: [Stay]) -> [ShiftMinute] {
+  stays.flat_map(stay => saved_during(state, assumed.get(stay.area), stay))
 }
 
-spec fn saved_during(state: State, stay: Stay) -> [ShiftMinute] {
+spec fn saved_during(state: State, assumed: Level?, stay: Stay) -> [ShiftMinute] {
   range_list(stay.first, stay.end)
-    .map(number => ShiftMinute { area: stay.area, heard: state.saved(stay.area, number) })
+    .map(number => ShiftMinute { area: stay.area, heard: state.saved(stay.area, number), assumed })
 }
 
 // Whether every second of the stays is saved under the area where the job was, with no overload.
@@ -151,34 +164,39 @@ spec fn is_all_heard(state: State, stays: [Stay]) -> Bool {
 }
 
 // Whether a tally counts each saved minute of the stays once, and so misses no gap or overload.
-spec fn is_counted(total: Tally, state: State, stays: [Stay], criterion: Criterion) -> Bool {
-  minutes = saved_minutes(state, stays)
-  total.dose == exposure.dose_of(minutes, criterion)
+spec fn Day.is_counted(self, total: Tally, stays: [Stay]) -> Bool {
+  minutes = saved_minutes(@state, @assumed, stays)
+  total.dose == exposure.dose_of(minutes, @criterion)
     and total.measured == minutes.count(minute => exposure.is_fully_heard(minute.heard))
     and total.measured + total.unmeasured == minutes.size
     and total.overloaded == minutes.count(minute => minute.heard.overloaded)
-    and (total.unmeasured > 0 or total.overloaded > 0 or is_all_heard(state, stays))
+    and (total.unmeasured > 0 or total.overloaded > 0 or is_all_heard(@state, stays))
 }
 
 fn Day.assess(self, shift: Shift) -> Exposure {
   // It assesses just what's saved, so all that's claimed of `exposure.assess` holds of that.
   claim if succeeds and calendar.stays(shift, @date, @clocks) returns stays {
     any exposure.assess(minutes, criterion) returned assessed {
-      minutes == saved_minutes(@state, stays) and criterion == @criterion and assessed == result
+      minutes == saved_minutes(@state, @assumed, stays)
+        and criterion == @criterion
+        and assessed == result
     }
   }
 
   claim if succeeds and calendar.stays(shift, @date, @clocks) returns stays {
-    result.total.dose == exposure.dose_of(saved_minutes(@state, stays), @criterion)
+    result.total.dose == exposure.dose_of(saved_minutes(@state, @assumed, stays), @criterion)
       and (result.verdict is :over) == (result.total.dose > full_dose)
-      and exposure.is_main_source(result.main_source(), saved_minutes(@state, stays), @criterion)
+      and exposure.is_main_source(
+        result.main_source(),
+        saved_minutes(@state, @assumed, stays),
+        @criterion,
+      )
   }
 
   // A week adds up these figures.
   claim if succeeds { result.is_sound() }
   claim if succeeds {
-    calendar.stays(shift, @date, @clocks) returns stays
-      and is_counted(result.total, @state, stays, @criterion)
+    calendar.stays(shift, @date, @clocks) returns stays and @is_counted(result.total, stays)
   }
 
   // Nobody is told that they're safe on the strength of another area's or minute's readings.
@@ -187,12 +205,12 @@ fn Day.assess(self, shift: Shift) -> Exposure {
   }
 
   stays = calendar.stays(shift, @date, @clocks)
-  minutes = store.read_state(copy @state, state => shift_minutes(state, stays)) catch e {
+  minutes = store.read_state(copy @state, state => shift_minutes(state, @assumed, stays)) catch e {
     if tasks.is_canceled() { fail Rejection.stopping }
     fail e
   }
 
-  prove minutes == saved_minutes(@state, stays)
+  prove minutes == saved_minutes(@state, @assumed, stays)
   assessed = exposure.assess(minutes, @criterion)
   prove assessed.total.unmeasured > 0
     or every minute in minutes { exposure.is_fully_heard(minute.heard) }
@@ -200,9 +218,9 @@ fn Day.assess(self, shift: Shift) -> Exposure {
   assessed
 }
 
-fn shift_minutes(state: State, stays: [Stay]) -> List<ShiftMinute> {
+fn shift_minutes(state: State, assumed: AssumedLevels, stays: [Stay]) -> List<ShiftMinute> {
   claim result.size == stays.sum(stay => stay.end - stay.first)
-  claim result == saved_minutes(state, stays)
+  claim result == saved_minutes(state, assumed, stays)
   claim is_all_heard(state, stays) or any minute in result {
     not exposure.is_fully_heard(minute.heard) or minute.heard.overloaded
   }
@@ -214,7 +232,8 @@ fn shift_minutes(state: State, stays: [Stay]) -> List<ShiftMinute> {
     }
 
     heard_there = state.minutes_in(stay.area, stay.first, stay.end)
-    minutes.append(heard_there.map(heard => ShiftMinute { area: stay.area, heard }))
+    level = assumed.get(stay.area)
+    minutes.append(heard_there.map(heard => ShiftMinute { area: stay.area, heard, assumed: level }))
   }
 
   minutes

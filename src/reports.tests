@@ -107,6 +107,26 @@ test "a long report is finished, though the store rewrites its files meanwhile" 
   }
 }
 
+test "a report keeps the assumed levels that it began with, though it gets newer readings" {
+  with saved_state.Store = saved_state_disk.open_in(database, "data") {
+    _ = day_of_one_job()
+    database.change(rules.no_caller(), (state, _) => {
+      state.set_rota("driver", first_day, :works(minute_in("yard")))
+      state.set_assumed_level("yard", 1_300)
+    })
+
+    (today, this_week) = (day(first_day, Zone.new_utc()), week_from(first_day, Zone.new_utc()))
+    before = today.summary() + this_week.summary()
+    expect before.count(line => line.starts_with("driver  over")) == 2
+    database.change(rules.no_caller(), (state, _) => {
+      state.drop_assumed_level("yard")
+      state.set_assumed_level("press", 1_300)
+    })
+
+    expect today.summary() + this_week.summary() == before
+  }
+}
+
 type Meanwhile = reading | compaction | pause | new_limit | new_rota
 
 fn carry_out(event: Meanwhile, start: UnixSecond) {

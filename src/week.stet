@@ -128,7 +128,7 @@ pub fn days_over(days: [WorkedDay]) -> Int {
   days.count(day => day.assessed.verdict is :over)
 }
 
-// The day with the largest dose, and the first of equals, unless nothing was heard at all.
+// The day with the largest dose, and the first of equals, unless every dose is zero.
 pub fn worst_day(days: [WorkedDay]) -> Date? {
   claim (result is none) == every day in days { day.assessed.total.dose == 0 }
   claim if result is some(date) {

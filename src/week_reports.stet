@@ -35,6 +35,7 @@ pub fn Week.summary(self) -> List<Text> {
   // Only the readings may be newer than the report.
   claim before Week.row(latest, job, shifts) {
     latest.first.criterion == @first.criterion
+      and identical(latest.first.assumed, @first.assumed)
       and identical(latest.first.clocks, @first.clocks)
       and shifts == @shifts_of(job)
   }
@@ -75,7 +76,7 @@ fn Week.row(self, job: Name, shifts: [DatedShift]) -> WeekRow {
     every dated in shifts {
       calendar.stays(dated.shift, dated.date, @first.clocks) returns stays
         and is_all_heard(@first.state, stays)
-        and not saved_minutes(@first.state, stays).is_empty()
+        and not saved_minutes(@first.state, @first.assumed, stays).is_empty()
     }
   }
 
@@ -83,7 +84,8 @@ fn Week.row(self, job: Name, shifts: [DatedShift]) -> WeekRow {
   claim if succeeds {
     result.days_over == shifts.count(dated => {
       calendar.stays(dated.shift, dated.date, @first.clocks) returns stays
-        and exposure.dose_of(saved_minutes(@first.state, stays), @first.criterion) > full_dose
+        and exposure.dose_of(saved_minutes(@first.state, @first.assumed, stays), @first.criterion)
+          > full_dose
     })
   }
 
@@ -202,7 +204,7 @@ spec fn Week.matches_readings(self, dated: DatedShift, worked: WorkedDay) -> Boo
 
   worked.date == dated.date
     and calendar.stays(dated.shift, dated.date, @first.clocks) returns stays
-    and is_counted(worked.assessed.total, @first.state, stays, @first.criterion)
+    and @first.is_counted(worked.assessed.total, stays)
 }
 
 // Whether a day has the assessment that JOB would show, areas and all.
