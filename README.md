@@ -59,18 +59,23 @@ OK
 ## Reading a report
 A second at a level uses up `2 ^ ((level - limit) / exchange rate)` seconds of the eight hours that are allowed at the limit. `dose` is the total, rounded up, and `8h_dB` is the steady level that would give it in eight hours. `share` is an area's part of the dose.
 
-The last three columns count minutes. A minute is measured only if readings cover all its 60 seconds. With any unmeasured or overloaded minute, a dose is only a lower bound, and is marked `>=`.
+The last three columns count minutes. A minute is measured only if readings cover all its 60 seconds. With any unmeasured or overloaded minute, a dose is marked `>=`, since it's only a lower bound, provided that no area was quieter than its assumed level.
 
 | Verdict | Meaning |
 |-|-|
-| `over` | What was heard is more than 100%. |
+| `over` | What was heard or assumed is more than 100%. |
 | `within` | It's 100% or less, every minute was measured, and none was overloaded. |
 | `unknown` | It's 100% or less, but some minute was unmeasured or overloaded, or the clocks skipped the whole shift. |
 
 ## Reading a week
 A week is the seven days from any date, and every shift that begins in it counts whole. Its `dose` is the sum of its days' doses divided by five, so 40 hours at the limit is 100%, and `40h_dB` is the steady level that would give it in 40 hours. It's `over` above 100%. Otherwise it's `within` only if every shift has a minute and none has an unmeasured or overloaded one. A figure is marked `>=` if any day's figure in it is.
 
-A week can be `within` though one of its days was `over`, so WEEK REPORT counts those days in `days_over`. `shifts` counts the job's shifts, and `worst_day` is the day with the largest dose, the earliest of equals, or `-` if nothing was heard.
+A week can be `within` though one of its days was `over`, so WEEK REPORT counts those days in `days_over`. `shifts` counts the job's shifts, and `worst_day` is the day with the largest dose, the earliest of equals, or `-` if nothing was heard or assumed.
+
+## Assumed levels
+Time in an area with no meter adds nothing to a dose, until you give the area an assumed level, as in `ASSUME yard 94`. Each second there that has no reading then counts at that level, on every date, and that covers a silent meter too. A second that has a reading keeps its own level, louder or quieter. While any area has one, every report lists them all under its heading, as in `assumed canteen 70.0 dB, yard 94.0 dB`.
+
+An assumed level isn't a measurement, so its minutes are still `unmeasured`. It can make a job `over`, but never `within`, and a what-if that rests on it shows both doses but no figure for the change.
 
 ## Meters
 A datagram is one reading, `TOKEN START SECONDS LEVEL STATUS`. START is in Unix seconds, SECONDS is 1 to 60, LEVEL is 0 to 200 dB with one decimal place at most, and STATUS is `ok` or `overload`. The level is taken as steady for those seconds, so where noise varies, send one each second.

@@ -5,6 +5,7 @@ import ./decibels
 import ./dose { Criterion, Dose, full_dose, Period }
 import ./exposure { Exposure, Source, Tally, Verdict }
 import ./names { Name }
+import ./state { AssumedLevels }
 import ./week { WorkedDay }
 
 pub data JobRow { job: Name, verdict: Verdict, total: Tally, main_source: Source? }
@@ -13,6 +14,13 @@ pub data WeekRow { figures: JobRow, worst_day: Date?, shifts: Int, days_over: In
 
 // Jobs that need attention come first.
 fn JobRow.rank(self) -> (Int, Dose) { (Int(@verdict), -@total.dose) }
+
+// The line that goes under a report's heading, if any area has an assumed level.
+pub fn assumptions(assumed: AssumedLevels) -> List<Text> {
+  if assumed.is_empty() { return [] }
+  listed = assumed.map((area, level) => "{area} {decibels.text(level)} dB")
+  ["assumed {listed.join(", ")}"]
+}
 
 // A row for each job's day.
 pub fn summary(jobs: [JobRow], criterion: Criterion) -> List<Text> {

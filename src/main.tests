@@ -557,6 +557,26 @@ test "an assumed level counts in its own area until a reading comes, and stays u
   })
 }
 
+test "each report lists the assumed levels under its heading, and is as before once they're gone" {
+  with_server(() => {
+    set_up_fitter()
+    command = each("REPORT", "JOB fitter", "WHATIF fitter")
+    proposal = if command == "WHATIF fitter" { "23:50 weld 00:10" } else { "" }
+    request = "{each("", "WEEK ")}{command} 2027-01-04 {proposal}"
+    expect ask("ROTA fitter 2027-01-05 off") == ["OK"]
+    before = send("ann", request)
+
+    // Every second in the press shop has a reading, and nobody goes to the yard.
+    expect ask("ASSUME yard 94") == ["OK"] and ask("ASSUME press 120.5") == ["OK"]
+    var lines = send("ann", request).lines()
+    expect lines.remove(1) == "assumed press 120.5 dB, yard 94.0 dB"
+    expect lines.join("\n") == before
+
+    expect ask("ASSUME yard none") == ["OK"] and ask("ASSUME press none") == ["OK"]
+    expect send("ann", request) == before
+  })
+}
+
 test "a move to an area with an assumed level isn't called within the limit, or a gain" {
   with_server(() => {
     set_up_fitter()

@@ -72,7 +72,7 @@ pub fn Day.summary(self) -> List<Text> {
     rows.push(@with_latest_readings().row(job, shift))
   }
 
-  [@heading()] + layout.summary(rows, @criterion)
+  @heading() + layout.summary(rows, @criterion)
 }
 
 // A job's line in the day's report has the verdict, dose and main source of the saved readings.
@@ -114,7 +114,7 @@ pub fn Day.job_report(self, job: Name) -> List<Text> {
   }
 
   shift = @state.shift_on(job, @date) else fail Rejection.no_shift
-  [@heading()] + @section("rota", shift, @assess(shift))
+  @heading() + @section("rota", shift, @assess(shift))
 }
 
 // Compares a job's shift with a proposed one, on the same readings.
@@ -129,13 +129,15 @@ pub fn Day.what_if(self, job: Name, proposed: Shift) -> List<Text> {
   current = @state.shift_on(job, @date) else fail Rejection.no_shift
   before = @assess(current)
   after = @assess(proposed)
-  [@heading()]
+  @heading()
     + @section("rota", current, before)
     + @section("proposed", proposed, after)
     + [layout.change(before.total, after.total, :day)]
 }
 
-fn Day.heading(self) -> Text { "{@date}, {@criterion.description(:day)}" }
+fn Day.heading(self) -> List<Text> {
+  ["{@date}, {@criterion.description(:day)}"] + layout.assumptions(@assumed)
+}
 
 fn Day.section(self, title: Str, shift: Shift, assessed: Exposure) -> List<Text> {
   ["{title} {Rota.works(shift).words()}"] + layout.breakdown(assessed, @criterion, :day)

@@ -53,7 +53,7 @@ pub fn Week.summary(self) -> List<Text> {
     rows.push(@with_latest_readings().row(job, shifts))
   }
 
-  [@heading()] + layout.week_summary(rows, @first.criterion)
+  @heading() + layout.week_summary(rows, @first.criterion)
 }
 
 fn Week.row(self, job: Name, shifts: [DatedShift]) -> WeekRow {
@@ -111,7 +111,7 @@ pub fn Week.job_report(self, job: Name) -> List<Text> {
 
   shifts = @shifts_of(job)
   if shifts.is_empty() { fail Rejection.no_shift_in_week }
-  [@heading()] + layout.week_breakdown(@assess(shifts), @first.criterion)
+  @heading() + layout.week_breakdown(@assess(shifts), @first.criterion)
 }
 
 // Compares a job's week with a pattern that begins on the week's first day, on the same readings.
@@ -131,15 +131,17 @@ pub fn Week.what_if(self, job: Name, proposed: Rota) -> List<Text> {
   if current_shifts.is_empty() or proposed_shifts.is_empty() { fail Rejection.no_shift_in_week }
   before = @assess(current_shifts)
   after = @assess(proposed_shifts)
-  [@heading(), "current"]
+  @heading()
+    + ["current"]
     + layout.week_breakdown(before, @first.criterion)
     + ["proposed {proposed.words()}"]
     + layout.week_breakdown(after, @first.criterion)
     + [layout.change(week.add_up(before).total, week.add_up(after).total, :week)]
 }
 
-fn Week.heading(self) -> Text {
-  "{@first.date} to {@last}, {@first.criterion.description(:week)}"
+fn Week.heading(self) -> List<Text> {
+  ["{@first.date} to {@last}, {@first.criterion.description(:week)}"]
+    + layout.assumptions(@first.assumed)
 }
 
 // ## From rotas to days
