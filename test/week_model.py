@@ -1,7 +1,7 @@
 #!/usr/bin/env python3
 """Compares the built server's reports on a week with a plain model, for 1,000 jobs with random patterns,
-and then for jobs with the longest week. Levels are whole exchange rates from the limit, so the model's
-doses are exact, and many are equal."""
+and then for jobs with the longest week, each without assumed levels and with them. Levels are whole
+exchange rates from the limit, so the model's doses are exact, and many are equal."""
 import calendar
 import math
 import random
@@ -22,6 +22,10 @@ MIDNIGHT = calendar.timegm(FIRST.timetuple())
 JUMP = 3 * 1440 + 60
 METERED = ["press", "weld", "paint", "office"]
 JOBS = 1000
+
+# The yard has no meter, paint has gaps and weld has none. The other names are as long as a name can be.
+MOST_ASSUMED = {"yard": 88, "paint": 112, "weld": 94} | {f"{n:032}": 199 for n in range(97)}
+assumed = {}
 
 # slow/largest_week.sh gives every job the longest week.
 BUSY_JOBS = int(sys.argv[1]) if len(sys.argv) > 1 else 200
@@ -49,6 +53,23 @@ def deliver(readings):
         alike.setdefault((area, *reading), []).append(MIDNIGHT + 60 * minute)
     for (area, level, seconds, status), starts in alike.items():
         hear(area, starts, seconds, f"{level} {status}")
+
+
+def assume(server, levels):
+    for area in assumed:
+        server.expect(f"ASSUME {area} none", "OK\n")
+    for area, level in levels.items():
+        server.expect(f"ASSUME {area} {level}", "OK\n")
+    assumed.clear()
+    assumed.update(levels)
+
+
+def below_heading(reply):
+    """Checks a report's line of assumed levels, and returns its other rows up to the OK."""
+    if not assumed:
+        return reply[1:-1]
+    assert reply[1] == "assumed " + ", ".join(f"{area} {assumed[area]}.0 dB" for area in sorted(assumed))
+    return reply[2:-1]
 
 
 # A shift is its start on the clock and its stints. A pattern is a list of counts and shifts.
@@ -104,6 +125,11 @@ class Figures:
         heard = Counter(READINGS.get(place, (85, 0, "ok")) for place in self.minutes)
         allowed = lambda level: 8 * 3600 / Fraction(2) ** ((level - 85) // 3)
         self.dose = sum(n * seconds / allowed(level) for (level, seconds, _), n in heard.items()) / days
+        silent = Counter()
+        for area, minute in self.minutes:
+            if area in assumed:
+                silent[area] += 60 - READINGS.get((area, minute), (85, 0, "ok"))[1]
+        self.dose += Fraction(sum(n / allowed(assumed[area]) for area, n in silent.items()), days)
         gaps = sum(n for (_, seconds, _), n in heard.items() if seconds < 60)
         overloads = sum(n for (_, _, status), n in heard.items() if status == "overload")
         self.counts = f"{len(self.minutes) - gaps} {gaps} {overloads}"
@@ -164,7 +190,7 @@ def expect_rows(server, request, expected):
     if expected is None:
         assert rows[0].startswith("ERR no_shift:"), (request, rows)
     else:
-        assert rows[1:-1] == expected, (request, rows, expected)
+        assert below_heading(rows) == expected, (request, rows, expected)
 
 
 def check_job(server, job, week, pattern):
@@ -177,7 +203,7 @@ def check_job(server, job, week, pattern):
 
 
 def check_random_patterns(server):
-    weeks = {}
+    weeks, proposals = {}, {}
     for number in range(JOBS):
         job = f"job{number}"
         rotas = {day: make_pattern() for day in rng.sample(range(-20, 9), rng.randint(1, 3))}
@@ -185,12 +211,20 @@ def check_random_patterns(server):
             server.expect(f"ROTA {job} {day_text(day)} {pattern_text(pattern)}", "OK\n")
         weeks[job] = places(rotas)
         if number < 300:
-            check_job(server, job, weeks[job], make_pattern())
+            proposals[job] = make_pattern()
 
+    for levels in [{}, MOST_ASSUMED]:
+        assume(server, levels)
+        for job, pattern in proposals.items():
+            check_job(server, job, weeks[job], pattern)
+        check_report(server, weeks)
+
+
+def check_report(server, weeks):
     expected = [(*report_row(week), job) for job, week in sorted(weeks.items()) if week]
     expected = [f"{job} {row}" for _, row, job in sorted(expected, key=lambda it: it[0])]
     assert {row.split()[1] for row in expected} == {"over", "unknown", "within"}
-    for row, wanted in zip(server.rows(f"WEEK REPORT {FIRST}")[2:-1], expected, strict=True):
+    for row, wanted in zip(below_heading(server.rows(f"WEEK REPORT {FIRST}"))[1:], expected, strict=True):
         assert row == wanted, (row, wanted)
 
 
@@ -204,15 +238,20 @@ def check_largest_week(server):
     for number in range(BUSY_JOBS):
         server.expect(f"ROTA job{number} {FIRST} {pattern_text(pattern)}", "OK\n")
     week = places({0: pattern})
-    check_job(server, "job0", week, pattern)
+    for levels in [{}, MOST_ASSUMED]:
+        assume(server, levels)
+        check_job(server, "job0", week, pattern)
+        check_long_report(server, week)
 
+
+def check_long_report(server, week):
     began = time.monotonic()
     server.send(f"WEEK REPORT {FIRST}")
     time.sleep(0.05)
     hear("press", [MIDNIGHT - 60], 60, "90 ok")
     confirmed = time.monotonic() - began
     assert not select.select([server.socket], [], [], 0)[0], "the reading waited for the report"
-    rows = [row.split(maxsplit=1)[1].split() for row in server.reply().splitlines()[2:-1]]
+    rows = [row.split(maxsplit=1)[1].split() for row in below_heading(server.reply().splitlines())[1:]]
     finished = time.monotonic() - began
     print(f"a reading was confirmed {confirmed:.2f} s into a report that took {finished:.1f} s")
     assert rows == [report_row(week)[1].split()] * BUSY_JOBS

@@ -206,22 +206,26 @@ def refuse_bad_weeks(server):
     server.expect("JOBS", "driver\nloader\nnight\nsetter\nspare\nOK\n")
 
 
+def run_cases(server):
+    server.expect("LIMIT 85 3", "OK\n")
+    minutes = range(MONDAY, MONDAY + 8 * DAY, 60)
+    hear("press", minutes, 60, "91 ok")
+    hear("packing", minutes, 60, "79 ok")
+
+    set_patterns(server)
+    report_the_week(server)
+    propose_patterns(server)
+    change_a_rota_in_midweek(server)
+    overload_after_the_last_midnight(server)
+    refuse_bad_patterns(server)
+    refuse_bad_weeks(server)
+
+
 def main():
     server = Server(["press", "packing"])
     server.start()
     try:
-        server.expect("LIMIT 85 3", "OK\n")
-        minutes = range(MONDAY, MONDAY + 8 * DAY, 60)
-        hear("press", minutes, 60, "91 ok")
-        hear("packing", minutes, 60, "79 ok")
-
-        set_patterns(server)
-        report_the_week(server)
-        propose_patterns(server)
-        change_a_rota_in_midweek(server)
-        overload_after_the_last_midnight(server)
-        refuse_bad_patterns(server)
-        refuse_bad_weeks(server)
+        run_cases(server)
     finally:
         server.stop()
 
