@@ -23,6 +23,10 @@ pub const options: listener.Options = listener.Options {
   shutdown_timeout: 4s,
 }
 
+// How long a shutdown lets a long report go on. The listener allows 3.4 s, but it kills a report
+// that's in the middle of a row just then, and that hygienist would get no reply.
+const report_grace = 2.5s
+
 pub fn handle_connection(
   edit connection: listener.Connection,
   hygienists: config.Tokens,
@@ -112,13 +116,24 @@ fn respond(request: Request, clocks: Zone) -> List<Text> {
     :drop_assumed_level(area) => save(state => state.drop_assumed_level(area))
     :list_assumed_levels =>
       database.state().assumed_levels().map((area, level) => "{area} {decibels.text(level)}")
-    :report_day(date) => reports.day(date, clocks).summary()
+    :report_day(date) =>
+      tasks.cancel_when(() => reports.day(date, clocks).summary(), wait_out_grace)
     :report_job(job, date) => reports.day(date, clocks).job_report(job)
     :what_if(job, date, proposed) => reports.day(date, clocks).what_if(job, proposed)
-    :report_week(from) => reports.week_from(from, clocks).summary()
+    :report_week(from) =>
+      tasks.cancel_when(() => reports.week_from(from, clocks).summary(), wait_out_grace)
     :report_job_week(job, from) => reports.week_from(from, clocks).job_report(job)
     :what_if_week(job, from, proposed) => reports.week_from(from, clocks).what_if(job, proposed)
   }
+}
+
+// Returns when a shutdown has no more time for a report, or when it's canceled.
+fn wait_out_grace() {
+  while not listener.is_stopping() {
+    if tasks.sleep(50ms) is not :woke { return }
+  }
+
+  _ = tasks.sleep(report_grace)
 }
 
 // Makes a change, whose reply has no lines before its OK.
