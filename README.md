@@ -1,5 +1,5 @@
 # Factory noise dose collector
-A server that works out each job's daily and weekly noise dose. Meters send sound levels by UDP, and a hygienist connects by TCP to set the limit and the rotas, read reports and try out changes.
+A server that works out each job's daily and weekly noise dose. Meters send sound levels by UDP, and a hygienist connects by TCP to set the limit, the rotas and any assumed levels, read reports and try out changes.
 
 ## Try it
 Build it with `stet build`, and start it. Each meter has a token, which names its area. Use random tokens of 16 to 400 bytes, with no spaces.
@@ -119,21 +119,26 @@ The proofs take the store and the time zone library at their word, and a claim a
 - Its stays are in the rota's areas, and follow each other with no gap or overlap.
 - In the years 1 to 9997, each stay begins and ends when the clocks show the rota's times. If their offset from UTC is the same at both ends, it has exactly its stint's minutes. Times that the clocks skip are only tested.
 
-**Assessing it,** from what's saved of each of those minutes, in the area where the job was then
+**Assessing it,** from what's saved of each of those minutes in the area where the job was then, and that area's assumed level
 - The verdict is `within` only if the shift has a minute, every second was heard and no minute was overloaded. It's `over` exactly when the dose is above 100%, and `unknown` only if there was a gap, an overload or no minute at all.
 - Each minute is counted once, as measured or unmeasured, and the dose is the sum of its seconds' doses.
 - Each area in which the job spent a minute is listed once, even if nothing was heard there, with the dose and the three counts of its own minutes. The doses add up to the total, and go from largest to smallest.
 - A job's row in REPORT has that verdict, dose and counts. Its main source is an area that no other exceeds, and there's one unless the dose is zero.
-- REPORT has a row for each job that was found to have a shift, or else is refused. Its rows share one limit and one set of rotas. Finding the jobs and their shifts is only tested.
+- REPORT has a row for each job that was found to have a shift, or else is refused. Its rows share one limit and one set of rotas and assumed levels. Finding the jobs and their shifts is only tested.
 - JOB and WHATIF show each shift with its own assessment.
+
+**Assumed levels**
+- A second with a reading adds that reading's dose, whatever is assumed. A second with none adds the dose of its own area's assumed level, or nothing if there's none.
+- So an area's dose is never less than its readings', and is more only if it has an assumed level and the job spent a second there with no reading.
+- An assumed level never makes a minute measured, so it never makes a shift or a week `within`.
 
 **Patterns and weeks**
 - A day gets the part of its pattern that it falls in, counting the days since the pattern began and starting again at its end.
 - A job's week has just the shifts that JOB would find on its seven days, each once, and a proposal's has just those of its pattern. Each day is assessed as in JOB.
 - A week's dose and its three counts of minutes are the sums of its days'. It's `over` exactly when that dose is above five days' allowance. Otherwise it's `within` exactly when every shift has a minute and none has an unmeasured or overloaded one.
 - Each of its days' areas is listed once, with the sums of that area's doses and counts. The doses add up to the total, and go from largest to smallest.
-- A job's row in WEEK REPORT has that verdict, dose and counts. It's `within` only if every second of every shift is saved with no overload. `days_over` is the number of shifts whose saved readings are above 100%, and `worst_day` is the earliest day that no other exceeds, unless every dose is zero.
-- WEEK REPORT has a row for each job that was found to have a shift in the week, or else is refused. Its rows share one limit and one set of rotas.
+- A job's row in WEEK REPORT has that verdict, dose and counts. It's `within` only if every second of every shift is saved with no overload. `days_over` is the number of shifts whose saved readings and assumed seconds come to more than 100%, and `worst_day` is the earliest day that no other exceeds, unless every dose is zero.
+- WEEK REPORT has a row for each job that was found to have a shift in the week, or else is refused. Its rows share one limit and one set of rotas and assumed levels.
 - WEEK JOB lays out the job's own days, and WEEK WHATIF those and then the proposal's.
 
 **The formula**
@@ -141,18 +146,19 @@ The proofs take the store and the time zone library at their word, and a claim a
 - Rounding never takes a day's or a week's dose that's over 100% down to 100.0%.
 
 **Access and changes**
-- Commands are served only after a token was accepted, and nothing else can read the saved data for a reply or set the limit or a rota.
+- Commands are served only after a token was accepted, and nothing else can read the saved data for a reply or change the limit, a rota or an assumed level.
 - A reply to a datagram is made only if its token was accepted. A reading is saved only from a datagram, and under the area that its token names.
-- A reading, a limit or a rota is confirmed only after the store said that this very change was saved. No other command changes anything, WHATIF and WEEK WHATIF included. Setting or dropping a rota leaves the other rotas, the limit and the readings alone.
+- A reading, or a change to the limit, a rota or an assumed level, is confirmed only after the store said that this very change was saved. No other command changes anything, WHATIF and WEEK WHATIF included. Setting or dropping a rota leaves the other rotas, the limit, the assumed levels and the readings alone. Setting or removing an assumed level leaves the other areas' levels, the limit, the rotas and the readings alone.
 
 ## What's only tested
 - The formula's other values, which are compared with floating point at every level and exchange rate, for three limits.
 - Parsing, and that the reading or report is the one that was parsed. Refusing a reading from the future.
 - Sending the replies: that a refused or failed command gets `ERR` and not `OK`, and that a stranger's datagram goes unanswered.
-- Finding the jobs and the rota that's in force on a day, which are compared with a plain list, counting the days since that rota began, and using the limit that's chosen now.
+- Finding the jobs and the rota that's in force on a day, which are compared with a plain list, counting the days since that rota began, and using the limit and the assumed levels that are chosen now.
 - Times that the clocks skip, at every jump of every zone from 2000 to 2039.
 - Laying out reports, including shares, `8h_dB`, the order of jobs and WHATIF's figure. test/full_size.py compares a report of 1,000 jobs from the built server with a plain model.
 - Laying out a week, including its `>=` marks, `40h_dB`, the order of jobs and of equal areas, and WEEK WHATIF's figure. test/weeks.py runs the owner's cases on the built server, and test/week_model.py compares random patterns for 1,000 jobs with a plain model. slow/largest_week.sh, which the gate doesn't run, gives all of them the longest week.
-- That confirmed readings survive crashes, power failures and a bad disk, and that the limit and rotas survive a power failure. That a report fails, and a meter gets `ERR down`, if saved readings can't be read. That a report is finished if the server is only busy or the store is rewriting its files.
+- The lists of assumed levels in ASSUME and under a heading, the quota of 100, and that a report is as before once they're all removed. test/assumed.py runs the owner's cases on the built server, and test/week_model.py compares its weeks both with no assumed levels and with 100.
+- That confirmed readings survive crashes, power failures and a bad disk, and that the limit, rotas and assumed levels survive a power failure. That a report fails, and a meter gets `ERR down`, if saved readings can't be read. That a report is finished if the server is only busy or the store is rewriting its files.
 - That a meter's token isn't taken for a hygienist's, or the other way round. That replies to meters and strangers don't depend on what's saved, and that no token is logged or saved.
 - That a report which a shutdown cuts short gets `ERR stopping` and none of its rows, which test/shutdown.py checks on the built server.

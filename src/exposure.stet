@@ -38,12 +38,17 @@ pub spec fn is_fully_heard(minute: Minute) -> Bool {
   every second in 0..60 { minute.levels[second] is not none }
 }
 
+spec fn dose_at(second: Level?, criterion: Criterion) -> Int {
+  if second is some(level) { criterion.dose_per_second(level) } else { 0 }
+}
+
 spec fn dose_during(minute: ShiftMinute, criterion: Criterion) -> Int {
-  minute.heard.levels.sum(heard => match (heard, minute.assumed) {
-    (some(level), _) => criterion.dose_per_second(level)
-    (none, some(assumed)) => criterion.dose_per_second(assumed)
-    (none, none) => 0
-  })
+  minute.heard.levels.sum(heard => dose_at(heard else minute.assumed, criterion))
+}
+
+// What the readings alone add.
+spec fn dose_heard(minute: Minute, criterion: Criterion) -> Int {
+  minute.levels.sum(heard => dose_at(heard, criterion))
 }
 
 pub spec fn dose_of(shift: [ShiftMinute], criterion: Criterion) -> Int {
@@ -168,7 +173,10 @@ fn tally_minute(minute: ShiftMinute, criterion: Criterion) -> Tally {
   claim result.overloaded == if minute.heard.overloaded { 1 } else { 0 }
 
   var dose: Dose = 0
-  for heard in minute.heard.levels {
+  for at, heard in minute.heard.levels {
+    invariant dose
+      == minute.heard.levels[..at].sum(each => dose_at(each else minute.assumed, criterion))
+
     if (heard else minute.assumed) is some(level) { dose += criterion.dose_per_second(level) }
   }
 
@@ -199,4 +207,49 @@ pub fn Tally.is_complete(self) -> Bool {
 
 fn Tally.verdict(self, period: Period) -> Verdict {
   if @dose > period.allowance() { :over } else if @is_complete() { :within } else { :unknown }
+}
+
+// ## What an assumed level can't do
+
+// Every reading keeps its own dose, and each second without one adds the assumed level's.
+pub proof fn assumed_level_only_fills_gaps(minute: ShiftMinute, criterion: Criterion) {
+  spec gaps = minute.heard.levels.count(heard => heard is none)
+
+  claim dose_during(minute, criterion)
+    == dose_heard(minute.heard, criterion) + gaps * dose_at(minute.assumed, criterion)
+
+  only_gaps_are_filled(minute.heard.levels, minute.assumed, criterion)
+}
+
+proof fn only_gaps_are_filled(seconds: [Level?], assumed: Level?, criterion: Criterion) {
+  claim seconds.sum(heard => dose_at(heard else assumed, criterion))
+    == seconds.sum(heard => dose_at(heard, criterion))
+      + seconds.count(heard => heard is none) * dose_at(assumed, criterion)
+
+  if not seconds.is_empty() {
+    only_gaps_are_filled(seconds[..seconds.size - 1], assumed, criterion)
+  }
+}
+
+// No area's dose is less than its readings', or more unless it has a gap and an assumed level.
+pub proof fn assumed_levels_hide_no_reading(
+  area: Name,
+  shift: [ShiftMinute],
+  criterion: Criterion,
+) {
+  spec heard =
+    shift.sum(each => if each.area == area { dose_heard(each.heard, criterion) } else { 0 })
+
+  claim dose_in(area, shift, criterion) >= heard
+  claim dose_in(area, shift, criterion) == heard or any minute in shift {
+    minute.area == area and minute.assumed is not none and not is_fully_heard(minute.heard)
+  }
+
+  prove every minute in shift {
+    dose_during(minute, criterion) >= dose_heard(minute.heard, criterion)
+      and (dose_during(minute, criterion) == dose_heard(minute.heard, criterion)
+        or (minute.assumed is not none and not is_fully_heard(minute.heard)))
+  } by {
+    assumed_level_only_fills_gaps(minute, criterion)
+  }
 }

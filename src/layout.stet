@@ -17,6 +17,8 @@ fn JobRow.rank(self) -> (Int, Dose) { (Int(@verdict), -@total.dose) }
 
 // The line that goes under a report's heading, if any area has an assumed level.
 pub fn assumptions(assumed: AssumedLevels) -> List<Text> {
+  claim result.size == if assumed.is_empty() { 0 } else { 1 }
+
   if assumed.is_empty() { return [] }
   listed = assumed.map((area, level) => "{area} {decibels.text(level)} dB")
   ["assumed {listed.join(", ")}"]

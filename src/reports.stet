@@ -28,6 +28,8 @@ pub type Day {
 }
 
 pub fn day(date: Date, clocks: Zone) -> Day {
+  claim if succeeds { identical(result.assumed, result.state.assumed_levels()) }
+
   state = database.state()
   Day { date, clocks, criterion: state.chosen_criterion(), assumed: state.assumed_levels(), state }
 }

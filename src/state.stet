@@ -101,7 +101,11 @@ pub fn State.drop_rota(edit self, job: Name, from: Date) fails Rejection {
 // ## Assumed levels
 
 // They're in order of name.
-pub fn State.assumed_levels(self) -> AssumedLevels { Map.of_pairs(@assumed.all().to_list()) }
+pub fn State.assumed_levels(self) -> AssumedLevels {
+  claim every area: Name { result.get(area) == @assumed.row(area) }
+
+  Map.of_pairs(@assumed.all().to_list())
+}
 
 spec fn State.differs_only_in_assumed_level(self, was: State, area: Name) -> Bool {
   identical(self, State { ..was, assumed: @assumed }) and every other: Name {
