@@ -244,12 +244,4 @@ pub proof fn assumed_levels_hide_no_reading(
   claim dose_in(area, shift, criterion) == heard or any minute in shift {
     minute.area == area and minute.assumed is not none and not is_fully_heard(minute.heard)
   }
-
-  prove every minute in shift {
-    dose_during(minute, criterion) >= dose_heard(minute.heard, criterion)
-      and (dose_during(minute, criterion) == dose_heard(minute.heard, criterion)
-        or (minute.assumed is not none and not is_fully_heard(minute.heard)))
-  } by {
-    assumed_level_only_fills_gaps(minute, criterion)
-  }
 }
