@@ -138,6 +138,16 @@ test "a change to an assumed level that can't be saved isn't confirmed or shown"
   })
 }
 
+test "when two hygienists remove an assumed level at once, one of them is told that it's gone" {
+  with_server(() => {
+    expect send("ann", "ASSUME yard 94") == "OK"
+    sign_in("bo")
+    replies =
+      simulate(only: [], () => tasks.map(["ann", "bo"], who => send(who, "ASSUME yard none")))
+    expect replies.sorted() == ["ERR missing: that area has no assumed level", "OK"]
+  })
+}
+
 test "when two hygienists want the last place for an assumed level, one of them gets it" {
   with_server(() => {
     for number in 0..99 { expect send("ann", "ASSUME area{number} 80") == "OK" }
