@@ -174,12 +174,16 @@ fn tally_minute(minute: ShiftMinute, criterion: Criterion) -> Tally {
 
   var dose: Dose = 0
   for at, heard in minute.heard.levels {
-    invariant dose
-      == minute.heard.levels[..at].sum(each => dose_at(each else minute.assumed, criterion))
+    invariant dose == minute.heard.levels[..at].sum(each => dose_at(each, criterion))
 
-    if (heard else minute.assumed) is some(level) { dose += criterion.dose_per_second(level) }
+    if heard is some(level) { dose += criterion.dose_per_second(level) }
   }
 
+  if minute.assumed is some(level) {
+    dose += criterion.dose_per_second(level) * minute.heard.levels.count(heard => heard is none)
+  }
+
+  proof assumed_level_only_fills_gaps(minute, criterion)
   measured = if minute.heard.is_measured() { 1 } else { 0 }
   Tally {
     dose,
