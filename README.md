@@ -109,46 +109,54 @@ A pattern is parts separated by the word `/`, as in `5x 06:00 press 14:00 / 2x o
 A name is 1 to 32 of a-z, 0-9, `-` and `_`. Nothing is encrypted, so keep both ports on a network that you trust.
 
 ## What's proved
-The proofs take the store and the time zone library at their word, and a claim about a result covers the calls that return.
+All of these rules have the same bounds:
+- They're about the figures that the server works out. Reading a request, and printing and sending its reply, are only tested.
+- They take the store and the time zone library at their word, and don't promise that a request gets an answer.
+- A dose here is the server's own sum, in which each second's dose is rounded up to a billionth of a second at the limit. That rounding can split a tie, tip exactly 100% into `over`, or name the wrong main source when every level is far below the limit. REVIEWS.md has examples.
+
+**The formula**
+- Eight hours at the limit is exactly 100%. From the limit up, a rise by the exchange rate doubles a second's dose. A louder second never adds less than a quieter one. The exact dose at other levels, including all those below the limit, is only tested.
+- Rounding never takes a day's or a week's dose that's over 100% down to 100.0%.
 
 **Saving a reading**
-- It sets just the seconds that it covers, to the louder level, in every minute that it touches and in its own area alone. Its overload marks just those minutes. Repeats and order make no difference to a minute.
-- No change that the server makes lowers a saved level, loses a second or clears an overload. The store also checks that on every change.
+- A reading changes only its own seconds in its own area, and each of them keeps the louder level. An overload marks just the minutes that the reading touches.
+- It makes no difference if readings come twice or out of order.
+- The server never lowers a saved level, drops a saved second or clears an overload. The store also checks that on every change.
 
-**Placing a shift**
-- Its stays are in the rota's areas, and follow each other with no gap or overlap.
-- In the years 1 to 9997, each stay begins and ends when the clocks show the rota's times. If their offset from UTC is the same at both ends, it has exactly its stint's minutes. Times that the clocks skip are only tested.
+**A shift's times**
+- A shift goes through the rota's areas in order, with no gap or overlap.
+- In the years 1 to 9997, each visit to an area begins and ends when the clocks show the rota's times. It lasts as long as the rota says, unless the clocks changed meanwhile. Times that the clocks skip are only tested.
 
-**Assessing it,** from what's saved of each of those minutes in the area where the job was then, and that area's assumed level
-- The verdict is `within` only if the shift has a minute, every second was heard and no minute was overloaded. It's `over` exactly when the dose is above 100%, and `unknown` only if there was a gap, an overload or no minute at all.
-- Each minute is counted once, as measured or unmeasured, and the dose is the sum of its seconds' doses.
-- Each area in which the job spent a minute is listed once, even if nothing was heard there, with the dose and the three counts of its own minutes. The doses add up to the total, and go from largest to smallest.
-- A job's row in REPORT has that verdict, dose and counts. Its main source is an area that no other exceeds, and there's one unless the dose is zero.
-- REPORT has a row for each job that was found to have a shift, or else is refused. Its rows share one limit and one set of rotas and assumed levels. Finding the jobs and their shifts is only tested.
-- JOB and WHATIF show each shift with its own assessment.
+**A day**
+- Each minute of a shift is counted once, as measured or unmeasured, by the saved readings of the area where the job was then. The dose is the sum of its seconds' doses.
+- A shift is `over` exactly when its dose is above 100%. Otherwise it's `within` if it has at least one minute, every second was heard and no minute was overloaded, and `unknown` if not.
+- Each area where the job spent a minute is listed once, with its own dose and minutes, even if nothing was heard there. The areas' doses add up to the total, and go from largest to smallest.
+- A job's row in REPORT has that verdict, dose and minutes. Unless the dose is zero it names a main source, and no other area has a larger dose.
+- JOB shows the job's shift with that shift's figures, and WHATIF shows each of its shifts with its own. Which of the two WHATIF calls the rota, and which the proposal, is only tested.
 
 **Assumed levels**
-- A second with a reading adds that reading's dose, whatever is assumed. A second with none adds the dose of its own area's assumed level, or nothing if there's none.
-- So an area's dose is never less than its readings', and is more only if it has an assumed level and the job spent a second there with no reading.
+- A second with a reading adds that reading's dose, whatever is assumed. A second with none adds the dose of its own area's assumed level, or nothing if the area has none.
+- So an area's dose is never less than its readings alone give. It's more only if the area has an assumed level, and the job spent a second there with no reading.
 - An assumed level never makes a minute measured, so it never makes a shift or a week `within`.
 
 **Patterns and weeks**
-- A day gets the part of its pattern that it falls in, counting the days since the pattern began and starting again at its end.
-- A job's week has just the shifts that JOB would find on its seven days, each once, and a proposal's has just those of its pattern. Each day is assessed as in JOB.
-- A week's dose and its three counts of minutes are the sums of its days'. It's `over` exactly when that dose is above five days' allowance. Otherwise it's `within` exactly when every shift has a minute and none has an unmeasured or overloaded one.
-- Each of its days' areas is listed once, with the sums of that area's doses and counts. The doses add up to the total, and go from largest to smallest.
-- A job's row in WEEK REPORT has that verdict, dose and counts. It's `within` only if every second of every shift is saved with no overload. `days_over` is the number of shifts whose saved readings and assumed seconds come to more than 100%, and `worst_day` is the earliest day that no other exceeds, unless every dose is zero.
-- WEEK REPORT has a row for each job that was found to have a shift in the week, or else is refused. Its rows share one limit and one set of rotas and assumed levels.
-- WEEK JOB lays out the job's own days, and WEEK WHATIF those and then the proposal's.
+- A pattern gives each of its days the right part, and starts again at its end. Finding which rota is in force on a date, and how many days into it that date is, is only tested.
+- A job's week has just the shifts that JOB would find on its seven days, and a proposed week just those of its pattern. Each is counted once, with the figures that JOB would give it.
+- A week's dose and minutes are the sums of its days'. It's `over` exactly when that dose is more than five days' allowance. Otherwise it's `within` exactly when every shift has at least one minute, and none has an unmeasured or overloaded one.
+- Each area of the week is listed once, with the sums of its doses and minutes. The areas' doses add up to the total, and go from largest to smallest.
+- A job's row in WEEK REPORT has that verdict, dose and minutes. `days_over` counts every shift whose dose is above 100%. `worst_day` is the day with the largest dose, the earliest of equals, unless every dose is zero.
+- WEEK JOB shows the job's own days, and WEEK WHATIF shows those and then the proposal's.
 
-**The formula**
-- Eight hours at the limit is exactly 100%. From the limit up, a rise by the exchange rate doubles a second's dose. At any level, a louder second adds at least as much as a quieter one.
-- Rounding never takes a day's or a week's dose that's over 100% down to 100.0%.
+**Reports on all jobs**
+- REPORT and WEEK REPORT have a row for every job that was found to have a shift, or else are refused. Finding those jobs is only tested.
+- All of a report's rows use the same limit, rotas and assumed levels. That a report begins with the latest of those, and the latest readings, is only tested.
 
 **Access and changes**
-- Commands are served only after a token was accepted, and nothing else can read the saved data for a reply or change the limit, a rota or an assumed level.
-- A reply to a datagram is made only if its token was accepted. A reading is saved only from a datagram, and under the area that its token names.
-- A reading, or a change to the limit, a rota or an assumed level, is confirmed only after the store said that this very change was saved. No other command changes anything, WHATIF and WEEK WHATIF included. Setting or dropping a rota leaves the other rotas, the limit, the assumed levels and the readings alone. Setting or removing an assumed level leaves the other areas' levels, the limit, the rotas and the readings alone.
+- Commands are served only after a token was accepted. There's no other way to read the saved data for a reply, or to change the limit, a rota or an assumed level.
+- A datagram gets a reply only if its token was accepted. A reading is saved only from a datagram, and under the area that its token names.
+- A reading or a change is confirmed only after the store has said that its write was saved. That LIMIT's write holds the new limit is only tested.
+- Only LIMIT, ROTA, DROP and ASSUME can change anything, so a report or a what-if never does.
+- Setting or removing one rota, or one assumed level, does just that and leaves all the other saved data alone. That a command makes no other change besides is only tested.
 
 ## What's only tested
 - The formula's other values, which are compared with floating point at every level and exchange rate, for three limits.
