@@ -94,24 +94,29 @@ def remove_them_all(server, before):
         server.expect(request, reply)
 
 
+def run_cases(server):
+    weeks.run_cases(server)
+    requests = ["JOB setter 2024-01-08", "JOB driver 2024-01-12", "WEEK REPORT 2024-01-08"]
+    before = {request: server.ask(request) for request in requests}
+
+    set_and_remove(server)
+    report_the_day(server)
+    report_the_week(server)
+    propose_the_yard(server)
+    leave_readings_alone(server, before["JOB setter 2024-01-08"])
+    cover_a_silent_meter(server)
+    refuse_bad_requests(server)
+    remove_them_all(server, before)
+
+
 def main():
     server = Server(["press", "packing"])
     server.start()
     try:
-        weeks.run_cases(server)
-        requests = ["JOB setter 2024-01-08", "JOB driver 2024-01-12", "WEEK REPORT 2024-01-08"]
-        before = {request: server.ask(request) for request in requests}
-
-        set_and_remove(server)
-        report_the_day(server)
-        report_the_week(server)
-        propose_the_yard(server)
-        leave_readings_alone(server, before["JOB setter 2024-01-08"])
-        cover_a_silent_meter(server)
-        refuse_bad_requests(server)
-        remove_them_all(server, before)
+        run_cases(server)
     finally:
         server.stop()
 
 
-main()
+if __name__ == "__main__":
+    main()

@@ -45,11 +45,11 @@ class Server:
     def __init__(self, areas):
         self.areas = areas
 
-    def start(self):
+    def start(self, zone="Europe/London"):
         address = f"127.0.0.1:{PORT}"
         meters = ",".join(f"{area}:{token(area)}" for area in self.areas)
         self.process = subprocess.Popen(
-            [os.environ["PROGRAM"], "--listen", address, "--meters", address, "--zone", "Europe/London"],
+            [os.environ["PROGRAM"], "--listen", address, "--meters", address, "--zone", zone],
             env={**os.environ, "HYGIENISTS": f"ann:{token('ann')}", "METERS": meters},
             stdout=subprocess.PIPE,
         )

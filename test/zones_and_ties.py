@@ -1,0 +1,49 @@
+#!/usr/bin/env python3
+"""Runs the owner's cases for zones, quiet areas, exactly 100% and ties on the built server. They go on
+from those for assumed levels."""
+import sys
+from datetime import datetime
+
+sys.dont_write_bytecode = True
+import assumed
+from assumed import verdicts_and_totals
+from weeks import Server, hear
+
+
+def minutes(date, start, end, offset="+00:00"):
+    """The start of each minute between two times of day."""
+    first, last = (int(datetime.fromisoformat(f"{date}T{at}{offset}").timestamp()) for at in (start, end))
+    return range(first, last, 60)
+
+
+def name_the_zone(server):
+    hear("press", minutes("2024-07-08", "06:00", "07:00", "+01:00"), 60, "97 ok")
+    hear("press", minutes("2024-07-08", "07:00", "15:00", "+01:00"), 60, "80 ok")
+    server.expect("ROTA fitter 2024-07-08 06:00 press 14:00", "OK\n")
+    for zone, figures in [
+        ("Europe/London", ["verdict over", "TOTAL 227.6% 88.6 480 0 0"]),
+        ("GMT", ["verdict within", "TOTAL 31.5% 80.0 480 0 0"]),
+        ("Europe/London", ["verdict over", "TOTAL 227.6% 88.6 480 0 0"]),
+    ]:
+        server.stop()
+        server.start(zone)
+        assert verdicts_and_totals(server, "JOB fitter 2024-07-08") == figures
+        server.expect("LIMIT", "limit 85.0 dB for 8 hours, exchange rate 3.0 dB\nOK\n")
+        day = f"2024-07-08, limit 85.0 dB for 8 hours, exchange rate 3.0 dB, times in {zone}"
+        week = f"2024-07-08 to 2024-07-14, limit 85.0 dB for 40 hours, exchange rate 3.0 dB, times in {zone}"
+        for request in ["REPORT 2024-07-08", "JOB fitter 2024-07-08", "WHATIF fitter 2024-07-08 06:00 press 07:00"]:
+            headings = [server.ask(prefix + request).splitlines()[0] for prefix in ["", "WEEK "]]
+            assert headings == [day, week], headings
+
+
+def main():
+    server = Server(["press", "packing"])
+    server.start()
+    try:
+        assumed.run_cases(server)
+        name_the_zone(server)
+    finally:
+        server.stop()
+
+
+main()
