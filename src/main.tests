@@ -598,6 +598,29 @@ test "a move to an area with an assumed level isn't called within the limit, or 
   })
 }
 
+// ## Zones
+
+// An old name, such as US/Eastern, is shown as it was given. Only the minute at 12:00 on that
+// zone's clocks has a reading, so a report that placed the shift by other clocks wouldn't find it.
+test "each report names the zone in which it placed its shifts" {
+  with_server(() => {
+    (zone, noon) = each(("GMT", "04T12:00"), ("US/Eastern", "04T17:00"), ("Etc/GMT-3", "04T09:00"))
+    expect ask("LIMIT 85 3") == ["OK"] and ask("ASSUME yard 94") == ["OK"]
+    expect ask("ROTA fitter 2027-01-04 12:00 press 12:01 / 6x off") == ["OK"]
+    hear("press", noon, 1, "85 ok")
+    start(arguments.replace("Europe/Paris", zone).words().map(word => "{word}"))
+    sign_in("bo")
+
+    for period in ["", "WEEK "] {
+      for command in ["REPORT", "JOB fitter", "WHATIF fitter"] {
+        proposal = if command == "WHATIF fitter" { "12:00 press 12:01" } else { "" }
+        reply = send("bo", "{period}{command} 2027-01-04 {proposal}")
+        expect reply.contains("within") and reply.lines()[0].ends_with(" dB, times in {zone}")
+      }
+    }
+  })
+}
+
 // ## Starting and stopping
 
 test "it won't start with a badly named area, or a meter that has a hygienist's token" {

@@ -23,6 +23,16 @@ pub type Request =
   | report_job_week(job: Name, from: Date)
   | what_if_week(job: Name, from: Date, proposed: Rota)
 
+pub fn Request.is_report(self) -> Bool {
+  match self {
+    :report_day(_) | :report_job(..) | :what_if(..) => true
+    :report_week(_) | :report_job_week(..) | :what_if_week(..) => true
+    :set_criterion(_) | :show_criterion => false
+    :set_rota(..) | :drop_rota(..) | :list_jobs | :list_rotas(_) => false
+    :set_assumed_level(..) | :drop_assumed_level(_) | :list_assumed_levels => false
+  }
+}
+
 // Returns the token in a connection's first line.
 pub fn parse_sign_in(line: [u8]) -> Text? {
   ["AUTH", token] = (try line.utf8()).words().list()[..] else return none

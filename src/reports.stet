@@ -38,8 +38,15 @@ pub fn day(date: Date, clocks: Zone) -> Day {
 // keep getting the latest. That one has all that the old one had, since no reading is ever lost.
 fn Day.with_latest_readings(self) -> Day { Day { ..self, state: database.state() } }
 
+// Whether a report's first line ends with the name of those clocks.
+pub spec fn names_zone(report: [Text], clocks: Zone) -> Bool {
+  not report.is_empty() and clocks.name() is some(name) and report[0].ends_with(name)
+}
+
 // Every job that has a shift.
 pub fn Day.summary(self) -> List<Text> {
+  claim if succeeds { names_zone(result, @clocks) }
+
   // A report that's cut short is refused, since it could pass for a whole one.
   claim before layout.summary(listed, _) {
     listed.map(row => row.job)

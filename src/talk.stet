@@ -9,6 +9,7 @@ import server/config
 import server/listener
 import server/rules
 import server/saved_state
+import ./calendar
 import ./decibels
 import ./protocol { Request }
 import ./rejection { Rejection }
@@ -103,6 +104,10 @@ fn respond(request: Request, clocks: Zone) -> List<Text> {
       else => true
     }
   }
+
+  // Every report names the zone that its shifts were placed in.
+  claim before calendar.stays(_, _, used) { identical(used, clocks) }
+  claim if succeeds and request.is_report() { reports.names_zone(result, clocks) }
 
   match request {
     :set_criterion(criterion) => save(state => state.set_criterion(criterion))

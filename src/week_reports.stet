@@ -19,6 +19,8 @@ fn Week.with_latest_readings(self) -> Week { Week { ..self, first: @first.with_l
 
 // Every job that has a shift in the week.
 pub fn Week.summary(self) -> List<Text> {
+  claim if succeeds { names_zone(result, @first.clocks) }
+
   // A report that's cut short is refused, since it could pass for a whole one.
   claim before layout.week_summary(listed, _) {
     listed.map(row => row.figures.job)
