@@ -28,6 +28,7 @@
 11. An assumed level never replaces or changes a reading, and adds to a dose only for seconds in its
     own area that have none.
 12. With no assumed levels, every report is exactly as if there had never been any.
+13. Every report names the zone that its shifts were placed in.
 
 ## Other rules
 - Every level counts toward a dose, however quiet.

@@ -34,12 +34,12 @@ timeout 1 cat <&3
 After an OK for each of the first four lines, that prints:
 
 ```
-2024-01-08, limit 85.0 dB for 8 hours, exchange rate 3.0 dB
+2024-01-08, limit 85.0 dB for 8 hours, exchange rate 3.0 dB, times in Europe/London
 job     verdict  main_source   share     dose   8h_dB  measured  unmeasured  overloaded
 setter  over     press         94.1%   212.5%    88.3       480           0           0
 driver  unknown  packing      100.0%  >=21.9%  >=78.4       420          60           0
 OK
-2024-01-08, limit 85.0 dB for 8 hours, exchange rate 3.0 dB
+2024-01-08, limit 85.0 dB for 8 hours, exchange rate 3.0 dB, times in Europe/London
 rota 06:00 press 10:00 packing 14:00
 verdict over
 area     share    dose  8h_dB  measured  unmeasured  overloaded
@@ -57,6 +57,8 @@ OK
 ```
 
 ## Reading a report
+The heading gives the limit, the exchange rate, and the zone in which the shifts were placed, as it was written after `--zone`.
+
 A second at a level uses up `2 ^ ((level - limit) / exchange rate)` seconds of the eight hours that are allowed at the limit. `dose` is the total, rounded up, and `8h_dB` is the steady level that would give it in eight hours. `share` is an area's part of the dose.
 
 The last three columns count minutes. A minute is measured only if readings cover all its 60 seconds. With any unmeasured or overloaded minute, a dose is marked `>=`, since it's only a lower bound, provided that no area was quieter than its assumed level.

@@ -213,7 +213,7 @@ test "a job's report shows its dose and its sources, under the limit that's chos
   with_server(() => {
     set_up_fitter()
     expect send("ann", "JOB fitter 2027-01-04") == """
-      2027-01-04, limit 85.0 dB for 8 hours, exchange rate 3.0 dB
+      2027-01-04, limit 85.0 dB for 8 hours, exchange rate 3.0 dB, times in Europe/Paris
       rota 23:50 canteen 23:55 press 00:00 weld 00:10
       verdict within
       area     share   dose  8h_dB  measured  unmeasured  overloaded
@@ -238,7 +238,7 @@ test "a day's report has every job at work, with those over the limit first" {
     expect ask("ROTA cook 2027-01-04 23:50 canteen 00:10") == ["OK"]
     expect ask("ROTA welder 2027-01-04 off") == ["OK"]
     expect ask("REPORT 2027-01-04") == [
-      "2027-01-04, limit 85.0 dB for 8 hours, exchange rate 3.0 dB",
+      "2027-01-04, limit 85.0 dB for 8 hours, exchange rate 3.0 dB, times in Europe/Paris",
       "job verdict main_source share dose 8h_dB measured unmeasured overloaded",
       "setter over press 100.0% >=266.7% >=89.2 20 10 0",
       "driver unknown - - >=0.0% - 0 480 0",
@@ -411,7 +411,7 @@ test "a job's week has a row for each day with a shift, and marks only the figur
     set_up_fitter()
     expect ask("ROTA fitter 2027-01-05 off / 06:00 weld 06:30 / 54x off") == ["OK"]
     expect send("ann", "WEEK JOB fitter 2027-01-01") == """
-      2027-01-01 to 2027-01-07, limit 85.0 dB for 40 hours, exchange rate 3.0 dB
+      2027-01-01 to 2027-01-07, limit 85.0 dB for 40 hours, exchange rate 3.0 dB, times in Europe/Paris
       date        verdict  main_source  share    dose  8h_dB  measured  unmeasured  overloaded
       2027-01-04  within   press        79.0%   84.4%   84.3        20           0           0
       2027-01-06  unknown  -                -  >=0.0%      -         0          30           0
@@ -437,7 +437,7 @@ test "a week's report has every job with a shift in it, ordered like a day's" {
     expect ask("ROTA minder 2027-01-04 23:50 press 00:10") == ["OK"]
     expect ask("ROTA welder 2026-12-29 7x off / 06:00 weld 14:00") == ["OK"]
     expect ask("WEEK REPORT 2026-12-29") == [
-      "2026-12-29 to 2027-01-04, limit 85.0 dB for 40 hours, exchange rate 3.0 dB",
+      "2026-12-29 to 2027-01-04, limit 85.0 dB for 40 hours, exchange rate 3.0 dB, times in Europe/Paris",
       "job verdict worst_day main_source share dose 40h_dB measured unmeasured overloaded shifts days_over",
       "setter over 2027-01-03 press 100.0% >=224.0% >=88.5 21 39 0 2 2",
       "driver unknown - - - >=0.0% - 0 480 0 1 0",

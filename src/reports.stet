@@ -9,7 +9,7 @@ import server/saved_state
 import server/store
 import ./calendar { Stay }
 import ./decibels { Level }
-import ./dose { Criterion, full_dose }
+import ./dose { Criterion, full_dose, Period }
 import ./exposure { Exposure, ShiftMinute, Tally }
 import ./layout { JobRow, WeekRow }
 import ./names { Name }
@@ -144,8 +144,12 @@ pub fn Day.what_if(self, job: Name, proposed: Shift) -> List<Text> {
     + [layout.change(before.total, after.total, :day)]
 }
 
-fn Day.heading(self) -> List<Text> {
-  ["{@date}, {@criterion.description(:day)}"] + layout.assumptions(@assumed)
+fn Day.heading(self) -> List<Text> { @heading_for("{@date}", :day) }
+
+// All that a report's figures rest on, besides the readings and the rotas.
+fn Day.heading_for(self, dates: Str, period: Period) -> List<Text> {
+  zone_name = @clocks.name() else panic("main loads the zone by its name")
+  ["{dates}, {@criterion.description(period)}, times in {zone_name}"] + layout.assumptions(@assumed)
 }
 
 fn Day.section(self, title: Str, shift: Shift, assessed: Exposure) -> List<Text> {

@@ -3,7 +3,6 @@ import sim
 import system { FakeDisk }
 import server/rules
 import server/saved_state_disk
-import ./dose { Period }
 import ./minutes { Reading, UnixSecond }
 import ./rota { Stint }
 

@@ -141,10 +141,7 @@ pub fn Week.what_if(self, job: Name, proposed: Rota) -> List<Text> {
     + [layout.change(week.add_up(before).total, week.add_up(after).total, :week)]
 }
 
-fn Week.heading(self) -> List<Text> {
-  ["{@first.date} to {@last}, {@first.criterion.description(:week)}"]
-    + layout.assumptions(@first.assumed)
-}
+fn Week.heading(self) -> List<Text> { @first.heading_for("{@first.date} to {@last}", :week) }
 
 // ## From rotas to days
 

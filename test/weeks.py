@@ -10,7 +10,7 @@ PORT = int(os.environ["PORT"])
 MONDAY = calendar.timegm((2024, 1, 8, 0, 0, 0))
 DAY = 24 * 60 * 60
 
-HEADING = "2024-01-08 to 2024-01-14, limit 85.0 dB for 40 hours, exchange rate 3.0 dB"
+HEADING = "2024-01-08 to 2024-01-14, limit 85.0 dB for 40 hours, exchange rate 3.0 dB, times in Europe/London"
 
 WEEK_REPORT = f"""{HEADING}
 job     verdict  worst_day   main_source   share     dose  40h_dB  measured  unmeasured  overloaded  shifts  days_over
