@@ -6,7 +6,7 @@ from datetime import datetime
 
 sys.dont_write_bytecode = True
 import assumed
-from assumed import verdicts_and_totals
+from assumed import assume, verdicts_and_totals
 from weeks import Server, hear
 
 
@@ -36,12 +36,43 @@ def name_the_zone(server):
             assert headings == [day, week], headings
 
 
+def rank_quiet_areas(server):
+    hear("press", minutes("2024-02-08", "06:00", "07:00"), 60, "60 ok")
+    hear("packing", minutes("2024-02-08", "07:00", "14:00"), 60, "40 ok")
+    server.expect("LIMIT 120 2", "OK\n")
+    server.expect("ROTA clerk 2024-02-08 06:00 press 07:00 packing 14:00", "OK\n")
+    rows = server.rows("JOB clerk 2024-02-08")
+    assert rows[2] == "verdict within" and rows[4:-1] == [
+        "press 99.3% 0.1% 54.0 60 0 0",
+        "packing 0.7% 0.1% 39.6 420 0 0",
+        "TOTAL 0.1% 54.0 480 0 0",
+    ], rows
+
+
+def report_the_quietest_and_the_loudest(server):
+    server.expect("ROTA guard 2024-02-05 06:00 yard 06:00", "OK\n")
+    assume(server, "yard 0")
+    rows = verdicts_and_totals(server, "JOB guard 2024-02-05")
+    assert rows == ["verdict unknown", "TOTAL >=0.1% >=3.2 0 1440 0"], rows
+    rows = verdicts_and_totals(server, "WEEK JOB guard 2024-02-05")
+    assert rows == ["verdict unknown", "TOTAL >=0.1% >=4.1 0 10080 0"], rows
+
+    server.expect("LIMIT 60 2", "OK\n")
+    assume(server, "yard 200")
+    rows = verdicts_and_totals(server, "WEEK JOB guard 2024-02-05")
+    assert rows == ["verdict over", "TOTAL >=495848480701312747438080.0% >=204.1 0 10080 0"], rows
+    assume(server, "yard none")
+    server.expect("LIMIT 85 3", "OK\n")
+
+
 def main():
     server = Server(["press", "packing"])
     server.start()
     try:
         assumed.run_cases(server)
         name_the_zone(server)
+        rank_quiet_areas(server)
+        report_the_quietest_and_the_loudest(server)
     finally:
         server.stop()
 
