@@ -65,6 +65,31 @@ def report_the_quietest_and_the_loudest(server):
     server.expect("LIMIT 85 3", "OK\n")
 
 
+def row_of(job, rows):
+    return next(row for row in rows if row.startswith(f"{job} "))
+
+
+def allow_exactly_a_full_dose(server):
+    for day in range(4, 9):
+        date = f"2024-03-{day:02}"
+        hear("press", minutes(date, "00:00", "07:59"), 60, "85 ok")
+        hear("packing", minutes(date, "07:59", "08:00"), 60, "82 ok")
+        hear("packing", minutes(date, "08:00", "16:32"), 60, "55 ok")
+    server.expect("ROTA minder 2024-03-04 5x 00:00 press 07:59 packing 16:32 / 2x off", "OK\n")
+    rows = verdicts_and_totals(server, "JOB minder 2024-03-08")
+    assert rows == ["verdict within", "TOTAL 100.0% 85.0 992 0 0"], rows
+    row = row_of("minder", server.rows("WEEK REPORT 2024-03-04"))
+    assert row == "minder within 2024-03-04 press 99.8% 100.0% 85.0 4960 0 0 5 0", row
+
+
+def allow_no_more(server):
+    hear("packing", minutes("2024-03-08", "12:00", "12:01"), 1, "55.1 ok")
+    rows = verdicts_and_totals(server, "JOB minder 2024-03-08")
+    assert rows == ["verdict over", "TOTAL 100.1% 85.0 992 0 0"], rows
+    row = row_of("minder", server.rows("WEEK REPORT 2024-03-04"))
+    assert row == "minder over 2024-03-08 press 99.8% 100.1% 85.0 4960 0 0 5 1", row
+
+
 def main():
     server = Server(["press", "packing"])
     server.start()
@@ -73,6 +98,8 @@ def main():
         name_the_zone(server)
         rank_quiet_areas(server)
         report_the_quietest_and_the_loudest(server)
+        allow_exactly_a_full_dose(server)
+        allow_no_more(server)
     finally:
         server.stop()
 
