@@ -90,6 +90,22 @@ def allow_no_more(server):
     assert row == "minder over 2024-03-08 press 99.8% 100.1% 85.0 4960 0 0 5 1", row
 
 
+def tie_equal_doses(server):
+    assume(server, "yard 83", "canteen 80")
+    server.expect("ROTA runner 2024-04-08 06:00 yard 08:00 canteen 12:00", "OK\n")
+    server.expect("ROTA porter 2024-04-08 06:00 yard 10:00 / 06:00 canteen 14:00 / 5x off", "OK\n")
+    rows = server.rows("JOB runner 2024-04-08")
+    assert rows[5:7] == ["yard 50.0% >=15.8% >=77.0 0 120 0", "canteen 50.0% >=15.8% >=77.0 0 240 0"], rows
+
+    rows = server.rows("REPORT 2024-04-08")
+    at = rows.index("porter unknown yard 100.0% >=31.5% >=80.0 0 240 0")
+    assert rows[at + 1] == "runner unknown yard 50.0% >=31.5% >=80.0 0 360 0", rows
+
+    rows = server.rows("WEEK REPORT 2024-04-08")
+    for job in ["porter", "runner"]:
+        assert row_of(job, rows).split()[2:5] == ["2024-04-08", "yard", "50.0%"], rows
+
+
 def main():
     server = Server(["press", "packing"])
     server.start()
@@ -100,6 +116,7 @@ def main():
         report_the_quietest_and_the_loudest(server)
         allow_exactly_a_full_dose(server)
         allow_no_more(server)
+        tie_equal_doses(server)
     finally:
         server.stop()
 
