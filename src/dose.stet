@@ -64,9 +64,9 @@ fn work_out_parts() -> [[PartOfDoubling; 100]; 101] {
   parts
 }
 
-// From the limit up, a rise by the exchange rate halves the allowed time.
+// At every level, a rise by the exchange rate exactly halves the allowed time.
 pub proof fn exchange_rate_doubles_the_dose(criterion: Criterion, level: Level, louder: Level) {
-  require level >= criterion.limit, louder == level + criterion.exchange_rate
+  require louder == level + criterion.exchange_rate
   claim criterion.dose_per_second(louder) == 2 * criterion.dose_per_second(level)
 }
 

@@ -1,3 +1,5 @@
+import big { Integer }
+
 const niosh = Criterion { limit: 850, exchange_rate: 30 }
 const osha = Criterion { limit: 900, exchange_rate: 50 }
 
@@ -23,8 +25,21 @@ test "at every level and exchange rate, a second adds what the formula says, rou
       allowed_seconds = 28_800.0 / F64(2).pow(F64(level - limit) / F64(exchange_rate))
       exact = F64(full_dose) / allowed_seconds
       dose = criterion.dose_per_second(level)
-      expect exact * (1.0 - 1e-13) <= F64(dose) <= exact * (1.0 + 1e-9) + 1.0
+      expect exact * (1.0 - 1e-13) <= F64(dose) <= exact * (1.0 + 1e-9)
       if level > 0 { expect dose >= criterion.dose_per_second(level - 1) }
+    }
+  }
+}
+
+// Floats can't show that a dose is never too small, by however little. This raises both sides of
+// the formula to the power of the exchange rate. Every other level is a doubling or a halving away.
+test "within an exchange rate above the limit, no second adds less than the formula says" {
+  for exchange_rate in 20..=100 {
+    criterion = Criterion { limit: 850, exchange_rate }
+    at_limit = Integer.from_i128(criterion.dose_per_second(850)).pow(exchange_rate)
+    for rise in 0..exchange_rate {
+      raised = Integer.from_i128(criterion.dose_per_second(850 + rise)).pow(exchange_rate)
+      expect raised.compare(at_limit.shl(rise)) >= 0
     }
   }
 }

@@ -1,5 +1,5 @@
 import ./decibels { Level }
-import ./dose { Criterion }
+import ./dose { Criterion, Limit }
 import ./exposure { ShiftMinute }
 import ./minutes { Minute }
 
@@ -61,4 +61,54 @@ test "the worst day goes by the exact dose, and is the earliest of equals" {
   (quiet, louder, silent) = (stay("press", 1, 700), stay("press", 1, 701), stay("yard", 1, none))
   expect worst_day(worked([silent, quiet, louder, louder, quiet])) == january(3)
   expect worst_day(worked([silent, silent])) is none
+}
+
+// ## Under any limit and exchange rate
+
+// The same dose as one minute at `level`. It's a minute at each exchange rate below that, as far
+// down as levels go, and the last minute twice.
+fn in_halves(area: Name, level: Level, criterion: Criterion) -> List<ShiftMinute> {
+  var shift = List<ShiftMinute>(), quieter = level
+  while quieter >= criterion.exchange_rate {
+    quieter -= criterion.exchange_rate
+    shift.append(stay(area, 1, quieter))
+  }
+
+  shift + stay(area, 1, quieter)
+}
+
+fn as_assumed(shift: [ShiftMinute]) -> List<ShiftMinute> {
+  shift.map(minute => ShiftMinute { ..minute, heard: Minute {}, assumed: minute.heard.levels[0] })
+}
+
+test "exactly 100% is never over, and the least bit more always is" {
+  limit: Limit = each(600, 853, 1_200)
+  for exchange_rate in 20..=100 {
+    criterion = Criterion { limit, exchange_rate }
+    var shifts = List.filled(5, stay("press", 479, limit) + in_halves("weld", limit, criterion))
+    days = worked(shifts, criterion)
+    expect days.all(day => day.assessed.verdict == :within) and add_up(days).verdict == :within
+    expect days_over(days) == 0 and worst_day(days) == january(1)
+
+    shifts[3].append(stay("office", 1, none))
+    shifts[3][shifts[3].size - 1].heard.levels[0] = 0
+    louder = worked(shifts, criterion)
+    expect louder[3].assessed.verdict == :over and add_up(louder).verdict == :over
+    expect days_over(louder) == 1 and worst_day(louder) == january(4)
+  }
+}
+
+test "equal doses tie, whether heard or assumed" (criterion: Criterion, levels: [Level; 3]) {
+  whole = levels.flat_map(level => stay("press", 1, level))
+  split = levels.flat_map(level => in_halves("weld", level, criterion))
+  for one in [whole, as_assumed(whole)] {
+    for other in [split, as_assumed(split)] {
+      for (first, second) in [(one, other), (other, one)] {
+        expect exposure.assess(first + second, criterion).main_source()?.area == first[0].area
+        days = worked([first, second], criterion)
+        expect days[0].assessed.total.dose == days[1].assessed.total.dose
+        expect worst_day(days) == january(1) and add_up(days).main_source()?.area == first[0].area
+      }
+    }
+  }
 }
