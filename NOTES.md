@@ -13,7 +13,8 @@
    overloaded while the job was there, or if nothing was measured at all.
 2. Every minute of a shift is counted once, as measured or as unmeasured.
 3. A dose is the sum of what each second adds under my limit and exchange rate. Decibels are never
-   averaged, and a dose over 100% is always called over the limit.
+   averaged. A dose over 100% is always called over the limit, by however little, and one of exactly
+   100% never is.
 4. The areas' doses add up to the job's, and the area that's named first contributes most.
 5. A reading that arrives twice or out of order counts once, and never hides a louder one or an
    overload.
@@ -29,6 +30,8 @@
     own area that have none.
 12. With no assumed levels, every report is exactly as if there had never been any.
 13. Every report names the zone that its shifts were placed in.
+14. Doses that the formula makes equal are treated as equal, at any accepted level, limit and exchange
+    rate, whether they were heard or assumed.
 
 ## Other rules
 - Every level counts toward a dose, however quiet.
@@ -70,7 +73,8 @@
 - A week is the seven days from any date. Each shift that begins in it counts whole, so a minute in
   which two shifts overlap counts in both. Its dose is the sum of its days' exact doses, divided by five.
 - Areas with equal doses are listed in the rota's order. In a week that's the order first visited,
-  going through one day's shift before the next, even if they overlap.
+  going through one day's shift before the next, even if they overlap. Jobs with the same verdict
+  and equal doses go in order of name.
 - WHATIF gives a figure for the change only if both shifts are fully measured with no overload. It's
   the difference between the two doses as they're shown.
 - A report uses the limit, the rotas and the assumed levels as they were when it began. In REPORT and

@@ -61,6 +61,8 @@ The heading gives the limit, the exchange rate, and the zone in which the shifts
 
 A second at a level uses up `2 ^ ((level - limit) / exchange rate)` seconds of the eight hours that are allowed at the limit. `dose` is the total, rounded up, and `8h_dB` is the steady level that would give it in eight hours. `share` is an area's part of the dose.
 
+Doses that the formula makes equal always tie. A dose over 100% is always `over`, by however little, and one of exactly 100% never is. But some doses can't be worked out exactly, so two unequal ones that differ by less than one part in a million may come in either order, and one that's under 100% by less than that may be called `over`.
+
 The last three columns count minutes. A minute is measured only if readings cover all its 60 seconds. With any unmeasured or overloaded minute, a dose is marked `>=`, since it's only a lower bound, provided that no area was quieter than its assumed level.
 
 | Verdict | Meaning |
@@ -114,10 +116,10 @@ A name is 1 to 32 of a-z, 0-9, `-` and `_`. Nothing is encrypted, so keep both p
 All of these rules have the same bounds:
 - They're about the figures that the server works out. Reading a request, and printing and sending its reply, are only tested.
 - They take the store and the time zone library at their word, and don't promise that a request gets an answer.
-- A dose here is the server's own sum, in which each second's dose is rounded up to a billionth of a second at the limit. That rounding can split a tie, tip exactly 100% into `over`, or name the wrong main source when every level is far below the limit. REVIEWS.md has examples.
+- A dose here is the exact sum of what the server takes each second to add. For a level that isn't a whole number of exchange rates from the limit, that comes from a rounded table, whose values are only tested.
 
 **The formula**
-- Eight hours at the limit is exactly 100%. From the limit up, a rise by the exchange rate doubles a second's dose. A louder second never adds less than a quieter one. The exact dose at other levels, including all those below the limit, is only tested.
+- Eight hours at the limit is exactly 100%. At every level, a rise by the exchange rate exactly doubles a second's dose. So nothing is rounded at a whole number of exchange rates from the limit, and twice as long at one rate less is the same dose. A louder second never adds less than a quieter one.
 - Rounding never takes a day's or a week's dose that's over 100% down to 100.0%.
 
 **Saving a reading**
@@ -161,12 +163,13 @@ All of these rules have the same bounds:
 - Setting or removing one rota, or one assumed level, does just that and leaves all the other saved data alone. That a command makes no other change besides is only tested.
 
 ## What's only tested
-- The formula's other values, which are compared with floating point at every level and exchange rate, for three limits.
+- The formula's other values. They're compared with floating point at every level and exchange rate, for three limits, and exact arithmetic shows that none in the table is too small, which is what keeps a dose that's over from being missed.
+- That there's no other way for doses to be equal, or exactly 100%. src/dose.stet gives the reason, and tests try both under many limits and exchange rates.
 - Parsing, and that the reading or report is the one that was parsed. Refusing a reading from the future.
 - Sending the replies: that a refused or failed command gets `ERR` and not `OK`, and that a stranger's datagram goes unanswered.
 - Finding the jobs and the rota that's in force on a day, which are compared with a plain list, counting the days since that rota began, and using the limit and the assumed levels that are chosen now.
 - Times that the clocks skip, at every jump of every zone from 2000 to 2039.
-- Laying out reports, including shares, `8h_dB`, the order of jobs and WHATIF's figure. test/full_size.py compares a report of 1,000 jobs from the built server with a plain model.
+- Laying out reports, including shares, `8h_dB`, the order of jobs and of equal areas, and WHATIF's figure. test/zones_and_ties.py runs the owner's cases on the built server, and test/full_size.py compares a report of 1,000 jobs with a plain model.
 - Laying out a week, including its `>=` marks, `40h_dB`, the order of jobs and of equal areas, and WEEK WHATIF's figure. test/weeks.py runs the owner's cases on the built server, and test/week_model.py compares random patterns for 1,000 jobs with a plain model. slow/largest_week.sh, which the gate doesn't run, gives all of them the longest week.
 - The lists of assumed levels in ASSUME and under a heading, the quota of 100, and that a report is as before once they're all removed. test/assumed.py runs the owner's cases on the built server, and test/week_model.py compares its weeks both with no assumed levels and with 100.
 - That confirmed readings survive crashes, power failures and a bad disk, and that the limit, rotas and assumed levels survive a power failure. That a report fails, and a meter gets `ERR down`, if saved readings can't be read. That a report is finished if the server is only busy or the store is rewriting its files.

@@ -3,8 +3,12 @@
 //
 //     2 ^ ((level - limit) / exchange rate)
 //
-// seconds' worth of the limit. Doses are whole numbers, so that they add up exactly in any order,
-// and eight hours at the limit is exactly 100%.
+// seconds' worth of the limit. That's some whole doublings or halvings, times a part of a doubling.
+// Only the part is rounded, always up, and the rest of the arithmetic is exact.
+//
+// The parts are powers of a root of 2, and no fractions of some of them add up to another. So two
+// doses are equal by the formula only if they have as much of each part, and then they're equal
+// here too. A dose of exactly 100% has only whole doublings, so nothing in it is rounded.
 import ./decibels { Level }
 
 // These are in tenths of a decibel. They reach well past the usual choices, and keep a week of the
@@ -14,11 +18,51 @@ pub type ExchangeRate = Int where 20 <= it <= 100
 
 pub data Criterion { limit: Limit, exchange_rate: ExchangeRate }
 
-// In billionths of a second at the limit.
-pub type Dose = i128
+// The quietest second is 60 halvings below the highest limit, so a unit is a billionth of a second
+// at the limit, halved that often.
+const most_halvings = 60
+const units_per_billionth = 1 << most_halvings
+
+type Fraction = Int where 0 <= it < units_per_billionth
+
+// Billionths of a second at the limit, and the units that are left over. An i128 can't hold both
+// the quietest second and the loudest week.
+pub data Dose { billionths: i128 = 0, fraction: Fraction = 0 } where billionths >= 0
+
+pub Dose is Ordered
+
+pub spec fn Dose.units(self) -> Int { @billionths * units_per_billionth + @fraction }
+
+fn Dose.of_units(units: i128) -> Dose {
+  require units >= 0
+  claim result.units() == units
+
+  Dose { billionths: units >> most_halvings, fraction: Int(units & (units_per_billionth - 1)) }
+}
+
+pub fn Dose.plus(self, other: Dose) -> Dose {
+  claim result.units() == @units() + other.units()
+
+  carried = Dose.of_units(@fraction + other.fraction)
+  Dose { ..carried, billionths: @billionths + other.billionths + carried.billionths }
+}
+
+pub fn Dose.times(self, count: Size) -> Dose {
+  claim result.units() == @units() * count
+
+  carried = Dose.of_units(i128(@fraction) * count)
+  Dose { ..carried, billionths: @billionths * count + carried.billionths }
+}
+
+pub fn Dose.is_zero(self) -> Bool { self == Dose {} }
+
+// A key for sorting.
+pub fn Dose.largest_first(self) -> (i128, Int) { (-@billionths, -@fraction) }
+
+pub fn Dose.to_float(self) -> F64 { F64(@billionths) + F64(@fraction) / F64(units_per_billionth) }
 
 const second_at_limit = 1_000_000_000
-pub const full_dose: Dose = 8 * 60 * 60 * second_at_limit
+pub const full_dose = Dose { billionths: 8 * 60 * 60 * second_at_limit }
 
 // What a dose is judged over. A week's dose is the sum of its days' divided by five. It's kept as
 // the sum, and compared with five days' allowance, so that nothing is rounded until it's shown.
@@ -30,19 +74,20 @@ pub table Period | working_days: Int {
 pub fn Period.hours(self) -> Int { 8 * @working_days }
 
 // The dose that's 100%.
-pub fn Period.allowance(self) -> Dose { full_dose * @working_days }
+pub fn Period.allowance(self) -> Dose { full_dose.times(@working_days) }
 
-// What one second at a level adds to a dose. It's rounded up, in the worker's favor.
+// What one second at a level adds to a dose. It may be up to one part in a billion too large.
 pub fn Criterion.dose_per_second(self, level: Level) -> Dose {
   claim never panics
-  claim 0 < result <= 1 << 101
-  claim if level == @limit { result * 8 * 60 * 60 == full_dose }
+  claim result.units() > 0 and result.billionths <= 1 << 101
+  claim if level == @limit { result.units() * 8 * 60 * 60 == full_dose.units() }
 
-  excess = level - @limit
-  doublings = excess.floor_div(@exchange_rate)
-  rise = excess.floor_mod(@exchange_rate)
+  // Doublings are counted from below the quietest level, since a negative number is slow to divide.
+  above_floor = level - (@limit - most_halvings * @exchange_rate)
+  (doublings, rise) = (above_floor / @exchange_rate, above_floor % @exchange_rate)
   base = if rise == 0 { second_at_limit } else { parts_of_doubling[@exchange_rate][rise] }
-  if doublings >= 0 { i128(base) << doublings } else { base.ceil_div(1 << -doublings) }
+  if doublings < most_halvings { return Dose.of_units(i128(base) << doublings) }
+  Dose { billionths: i128(base) << (doublings - most_halvings) }
 }
 
 type PartOfDoubling = Int where second_at_limit <= it <= 2 * second_at_limit
@@ -67,7 +112,7 @@ fn work_out_parts() -> [[PartOfDoubling; 100]; 101] {
 // At every level, a rise by the exchange rate exactly halves the allowed time.
 pub proof fn exchange_rate_doubles_the_dose(criterion: Criterion, level: Level, louder: Level) {
   require louder == level + criterion.exchange_rate
-  claim criterion.dose_per_second(louder) == 2 * criterion.dose_per_second(level)
+  claim criterion.dose_per_second(louder).units() == 2 * criterion.dose_per_second(level).units()
 }
 
 // A louder second never adds less than a quieter one, above the limit or below it.

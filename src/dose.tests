@@ -4,7 +4,7 @@ const niosh = Criterion { limit: 850, exchange_rate: 30 }
 const osha = Criterion { limit: 900, exchange_rate: 50 }
 
 fn dose_of(criterion: Criterion, level: Level, minutes: Int) -> Dose {
-  criterion.dose_per_second(level) * 60 * minutes
+  criterion.dose_per_second(level).times(60 * minutes)
 }
 
 test "the published allowed times are each exactly a full dose" {
@@ -23,9 +23,9 @@ test "at every level and exchange rate, a second adds what the formula says, rou
     criterion = Criterion { limit, exchange_rate }
     for level in 0..=2_000 {
       allowed_seconds = 28_800.0 / F64(2).pow(F64(level - limit) / F64(exchange_rate))
-      exact = F64(full_dose) / allowed_seconds
+      exact = full_dose.to_float() / allowed_seconds
       dose = criterion.dose_per_second(level)
-      expect exact * (1.0 - 1e-13) <= F64(dose) <= exact * (1.0 + 1e-9)
+      expect exact * (1.0 - 1e-13) <= dose.to_float() <= exact * (1.0 + 1e-9)
       if level > 0 { expect dose >= criterion.dose_per_second(level - 1) }
     }
   }
@@ -36,9 +36,10 @@ test "at every level and exchange rate, a second adds what the formula says, rou
 test "within an exchange rate above the limit, no second adds less than the formula says" {
   for exchange_rate in 20..=100 {
     criterion = Criterion { limit: 850, exchange_rate }
-    at_limit = Integer.from_i128(criterion.dose_per_second(850)).pow(exchange_rate)
+    at_limit = Integer.from_i128(criterion.dose_per_second(850).billionths).pow(exchange_rate)
     for rise in 0..exchange_rate {
-      raised = Integer.from_i128(criterion.dose_per_second(850 + rise)).pow(exchange_rate)
+      raised =
+        Integer.from_i128(criterion.dose_per_second(850 + rise).billionths).pow(exchange_rate)
       expect raised.compare(at_limit.shl(rise)) >= 0
     }
   }

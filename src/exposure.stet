@@ -12,7 +12,7 @@ pub data ShiftMinute { area: Name, heard: Minute, assumed: Level? = none }
 // in an unmeasured minute, so with any that are unmeasured or overloaded, the real dose is at least
 // this, unless an area was quieter than assumed.
 pub data Tally {
-  dose: Dose = 0,
+  dose: Dose = Dose {},
   measured: Int = 0,
   unmeasured: Int = 0,
   overloaded: Int = 0,
@@ -39,7 +39,7 @@ pub spec fn is_fully_heard(minute: Minute) -> Bool {
 }
 
 spec fn dose_at(second: Level?, criterion: Criterion) -> Int {
-  if second is some(level) { criterion.dose_per_second(level) } else { 0 }
+  if second is some(level) { criterion.dose_per_second(level).units() } else { 0 }
 }
 
 spec fn dose_during(minute: ShiftMinute, criterion: Criterion) -> Int {
@@ -61,7 +61,7 @@ spec fn dose_in(area: Name, shift: [ShiftMinute], criterion: Criterion) -> Int {
 
 // Whether a tally has the dose and the counts of just that area's minutes.
 spec fn is_tally_of(area: Name, tally: Tally, shift: [ShiftMinute], criterion: Criterion) -> Bool {
-  tally.dose == dose_in(area, shift, criterion)
+  tally.dose.units() == dose_in(area, shift, criterion)
     and tally.measured == shift.count(each => each.area == area and is_fully_heard(each.heard))
     and tally.unmeasured
       == shift.count(each => each.area == area and not is_fully_heard(each.heard))
@@ -73,18 +73,19 @@ pub spec fn is_main_source(named: Source?, shift: [ShiftMinute], criterion: Crit
   main = named else return dose_of(shift, criterion) == 0
   dose_of(shift, criterion) != 0
     and is_tally_of(main.area, main.tally, shift, criterion)
-    and every minute in shift { dose_in(minute.area, shift, criterion) <= main.tally.dose }
+    and every minute in shift {
+      dose_in(minute.area, shift, criterion) <= main.tally.dose.units()
+    }
 }
 
 // What a week relies on in a day's exposure.
 pub spec fn Exposure.is_sound(self) -> Bool {
-  @total.dose >= 0
-    and @total.measured >= 0
+  @total.measured >= 0
     and @total.unmeasured >= 0
     and @total.overloaded >= 0
     and @total.skipped_shifts == (if @total.measured + @total.unmeasured == 0 { 1 } else { 0 })
-    and (@verdict is :over) == (@total.dose > full_dose)
-    and @as_visited.sum(source => source.tally.dose) == @total.dose
+    and (@verdict is :over) == (@total.dose.units() > full_dose.units())
+    and @as_visited.sum(source => source.tally.dose.units()) == @total.dose.units()
 }
 
 // ## Assessing a shift
@@ -97,7 +98,7 @@ pub fn assess(shift: [ShiftMinute], criterion: Criterion) -> Exposure {
   }
 
   // A job is over the limit as soon as its dose says so, and is within it once nothing could.
-  claim (result.verdict is :over) == (dose_of(shift, criterion) > full_dose)
+  claim (result.verdict is :over) == (dose_of(shift, criterion) > full_dose.units())
   claim if result.verdict is :unknown {
     shift.is_empty()
       or any minute in shift { not is_fully_heard(minute.heard) or minute.heard.overloaded }
@@ -106,13 +107,13 @@ pub fn assess(shift: [ShiftMinute], criterion: Criterion) -> Exposure {
   claim result.total.measured == shift.count(minute => is_fully_heard(minute.heard))
   claim result.total.measured + result.total.unmeasured == shift.size
   claim result.total.overloaded == shift.count(minute => minute.heard.overloaded)
-  claim result.total.dose == dose_of(shift, criterion)
+  claim result.total.dose.units() == dose_of(shift, criterion)
 
   // The areas account for the whole dose, each has its own part, and the first has the largest.
-  claim result.sources.sum(source => source.tally.dose) == result.total.dose
+  claim result.sources.sum(source => source.tally.dose.units()) == result.total.dose.units()
   claim every source in result.sources {
     is_tally_of(source.area, source.tally, shift, criterion)
-      and source.tally.dose <= result.sources[0].tally.dose
+      and source.tally.dose.units() <= result.sources[0].tally.dose.units()
   }
 
   // Each area of the shift is listed once, even if nothing was heard there, and no other is.
@@ -123,7 +124,7 @@ pub fn assess(shift: [ShiftMinute], criterion: Criterion) -> Exposure {
   claim every source in result.sources { source.tally.measured + source.tally.unmeasured > 0 }
   claim every j, later in result.sources {
     every earlier in result.sources[..j] {
-      earlier.area != later.area and earlier.tally.dose >= later.tally.dose
+      earlier.area != later.area and earlier.tally.dose.units() >= later.tally.dose.units()
     }
   }
 
@@ -133,11 +134,11 @@ pub fn assess(shift: [ShiftMinute], criterion: Criterion) -> Exposure {
   var total = Tally { skipped_shifts: if shift.is_empty() { 1 } else { 0 } }
   var by_area = Map<Name, Tally>()
   for at, minute in shift {
-    invariant total.dose == dose_of(shift[..at], criterion)
+    invariant total.dose.units() == dose_of(shift[..at], criterion)
     invariant total.measured == shift[..at].count(each => is_fully_heard(each.heard))
     invariant total.unmeasured == shift[..at].count(each => not is_fully_heard(each.heard))
     invariant total.overloaded == shift[..at].count(each => each.heard.overloaded)
-    invariant by_area.values().sum(each => each.dose) == total.dose
+    invariant by_area.values().sum(each => each.dose.units()) == total.dose.units()
     invariant every area: Name {
       is_tally_of(area, by_area.get(area) else Tally {}, shift[..at], criterion)
     }
@@ -154,33 +155,37 @@ pub fn assess(shift: [ShiftMinute], criterion: Criterion) -> Exposure {
 }
 
 pub fn judge(total: Tally, by_area: Map<Name, Tally>, period: Period) -> Exposure {
+  claim result.sources.sum(source => source.tally.dose.units())
+    == by_area.values().sum(tally => tally.dose.units())
+
   as_visited = by_area.map((area, tally) => Source { area, tally })
 
   // The sort is stable, so areas with equal doses stay in the order first visited.
-  sources = as_visited.sorted_by(source => -source.tally.dose)
+  sources = as_visited.sorted_by(source => source.tally.dose.largest_first())
   Exposure { verdict: total.verdict(period), total, sources, as_visited }
 }
 
 // The area that contributes most, unless nothing was heard or assumed at all.
 pub fn Exposure.main_source(self) -> Source? {
-  if @total.dose == 0 { none } else { @sources[0] }
+  if @total.dose.is_zero() { none } else { @sources[0] }
 }
 
 fn tally_minute(minute: ShiftMinute, criterion: Criterion) -> Tally {
-  claim result.dose == dose_during(minute, criterion)
+  claim result.dose.units() == dose_during(minute, criterion)
   claim result.measured == if is_fully_heard(minute.heard) { 1 } else { 0 }
   claim result.unmeasured == 1 - result.measured
   claim result.overloaded == if minute.heard.overloaded { 1 } else { 0 }
 
-  var dose: Dose = 0
+  var dose = Dose {}
   for at, heard in minute.heard.levels {
-    invariant dose == minute.heard.levels[..at].sum(each => dose_at(each, criterion))
+    invariant dose.units() == minute.heard.levels[..at].sum(each => dose_at(each, criterion))
 
-    if heard is some(level) { dose += criterion.dose_per_second(level) }
+    if heard is some(level) { dose = dose.plus(criterion.dose_per_second(level)) }
   }
 
   if minute.assumed is some(level) {
-    dose += criterion.dose_per_second(level) * minute.heard.levels.count(heard => heard is none)
+    gaps = minute.heard.levels.count(heard => heard is none)
+    dose = dose.plus(criterion.dose_per_second(level).times(gaps))
   }
 
   proof assumed_level_only_fills_gaps(minute, criterion)
@@ -195,7 +200,7 @@ fn tally_minute(minute: ShiftMinute, criterion: Criterion) -> Tally {
 
 pub fn Tally.plus(self, other: Tally) -> Tally {
   Tally {
-    dose: @dose + other.dose,
+    dose: @dose.plus(other.dose),
     measured: @measured + other.measured,
     unmeasured: @unmeasured + other.unmeasured,
     overloaded: @overloaded + other.overloaded,

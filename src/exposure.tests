@@ -9,7 +9,7 @@ test "a short loud stay outweighs a long quiet one, though the decibels average 
   exposure = assess(stay("packing", 450, 700) + stay("press", 30, 1_000), niosh)
   expect exposure.verdict == :over
   expect exposure.sources.map(source => source.area) == ["press", "packing"]
-  expect exposure.sources[0].tally == Tally { dose: 2 * full_dose, measured: 30 }
+  expect exposure.sources[0].tally == Tally { dose: full_dose.times(2), measured: 30 }
 }
 
 test "the same shift can be within one limit and over another" {
@@ -63,8 +63,8 @@ test "an assumed level fills just the seconds with no reading, be the others lou
   var shift = assuming(880, stay("press", 1, none))
   shift[0].heard.levels[0] = 910
   shift[0].heard.levels[1] = 0
-  expect assess(shift, niosh).total
-    == Tally { dose: (4 + 58 * 2) * niosh.dose_per_second(850) + 3, unmeasured: 1 }
+  dose = niosh.dose_per_second(850).times(4 + 58 * 2).plus(niosh.dose_per_second(0))
+  expect assess(shift, niosh).total == Tally { dose, unmeasured: 1 }
 
   heard = stay("press", 480, 850)
   expect assess(assuming(each(0, 2_000), heard), niosh) == assess(heard, niosh)
@@ -78,5 +78,5 @@ test "an assumed level can put a job over the limit, but never within it" {
 
 test "the longest shift at the loudest level fits in a dose" {
   exposure = assess(stay("press", 48 * 60, 2_000), Criterion { limit: 600, exchange_rate: 20 })
-  expect exposure.total.dose == (6 * full_dose) << 70
+  expect exposure.total.dose == Dose { billionths: (6 * full_dose.billionths) << 70 }
 }

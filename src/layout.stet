@@ -12,8 +12,8 @@ pub data JobRow { job: Name, verdict: Verdict, total: Tally, main_source: Source
 
 pub data WeekRow { figures: JobRow, worst_day: Date?, shifts: Int, days_over: Int }
 
-// Jobs that need attention come first.
-fn JobRow.rank(self) -> (Int, Dose) { (Int(@verdict), -@total.dose) }
+// Jobs that need attention come first. The sort is stable, so equals stay in order of name.
+fn JobRow.rank(self) -> (Int, (i128, Int)) { (Int(@verdict), @total.dose.largest_first()) }
 
 // The line that goes under a report's heading, if any area has an assumed level.
 pub fn assumptions(assumed: AssumedLevels) -> List<Text> {
@@ -123,7 +123,7 @@ fn tally_headings(period: Period) -> List<Text> {
 
 fn tally_cells(tally: Tally, criterion: Criterion, period: Period) -> List<Text> {
   at_least = if tally.is_complete() { "" } else { ">=" }
-  level = if tally.dose == 0 {
+  level = if tally.dose.is_zero() {
     "-"
   } else {
     "{at_least}{steady_level(tally.dose, criterion, period)}"
@@ -140,35 +140,34 @@ fn tally_cells(tally: Tally, criterion: Criterion, period: Period) -> List<Text>
 
 // It's rounded up, so a job that's over the limit never shows as 100.0%.
 fn per_mille(dose: Dose, period: Period) -> i128 {
-  require dose >= 0
+  spec whole = if period is :week { 5 * full_dose.units() } else { full_dose.units() }
 
-  spec whole = if period is :week { 5 * full_dose } else { full_dose }
+  claim (result > 1_000) == (dose.units() > whole)
+  claim (result - 1) * whole < dose.units() * 1_000 <= result * whole
 
-  claim (result > 1_000) == (dose > whole)
-  claim (result - 1) * whole < dose * 1_000 <= result * whole
-
-  step = period.allowance() / 1_000
-  (dose + step - 1) / step
+  billionths = dose.billionths + if dose.fraction > 0 { 1 } else { 0 }
+  step = period.allowance().billionths / 1_000
+  (billionths + step - 1) / step
 }
 
 fn percent_text(tenths: i128) -> Text { "{tenths / 10}.{tenths % 10}%" }
 
 fn share_text(part: Dose, whole: Dose) -> Text {
-  if whole == 0 { "-" } else { "{(100.0 * F64(part) / F64(whole)).to_fixed(1)}%" }
+  if whole.is_zero() {
+    "-"
+  } else {
+    "{(100.0 * part.to_float() / whole.to_float()).to_fixed(1)}%"
+  }
 }
 
 // The steady level that would give this dose in the period's hours.
 fn steady_level(dose: Dose, criterion: Criterion, period: Period) -> Text {
-  doublings = (F64(dose) / F64(period.allowance())).log2()
+  doublings = (dose.to_float() / period.allowance().to_float()).log2()
   tenths = F64(criterion.limit) + F64(criterion.exchange_rate) * doublings
   decibels.text(tenths.round().to_int() else panic("the dose is above zero"))
 }
 
 expect percent_text(per_mille(full_dose, :day)) == "100.0%"
-expect percent_text(per_mille(full_dose + 1, :day)) == "100.1%"
-expect percent_text(per_mille(5 * full_dose, :week)) == "100.0%"
-expect percent_text(per_mille(5 * full_dose + 1, :week)) == "100.1%"
-
-// OSHA's table A-1 gives these levels for doses of 50% and 300%.
-expect steady_level(full_dose / 2, Criterion { limit: 900, exchange_rate: 50 }, :day) == "85.0"
-expect steady_level(full_dose * 3, Criterion { limit: 900, exchange_rate: 50 }, :day) == "97.9"
+expect percent_text(per_mille(full_dose.plus(Dose { fraction: 1 }), :day)) == "100.1%"
+expect percent_text(per_mille(full_dose.times(5), :week)) == "100.0%"
+expect percent_text(per_mille(full_dose.times(5).plus(Dose { fraction: 1 }), :week)) == "100.1%"

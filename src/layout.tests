@@ -39,3 +39,9 @@ test "shares, steady levels and the order of areas follow the formula" (
     expect is_rounded_from(cell, level)
   }
 }
+
+test "doses of 50% and 300% have the levels that OSHA's table A-1 gives" {
+  osha = Criterion { limit: 900, exchange_rate: 50 }
+  expect steady_level(Dose { billionths: full_dose.billionths / 2 }, osha, :day) == "85.0"
+  expect steady_level(full_dose.times(3), osha, :day) == "97.9"
+}

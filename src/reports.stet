@@ -88,8 +88,9 @@ pub fn Day.summary(self) -> List<Text> {
 fn Day.row(self, job: Name, shift: Shift) -> JobRow {
   claim if succeeds { result.job == job }
   claim if succeeds and calendar.stays(shift, @date, @clocks) returns stays {
-    result.total.dose == exposure.dose_of(saved_minutes(@state, @assumed, stays), @criterion)
-      and (result.verdict is :over) == (result.total.dose > full_dose)
+    result.total.dose.units()
+        == exposure.dose_of(saved_minutes(@state, @assumed, stays), @criterion)
+      and (result.verdict is :over) == (result.total.dose.units() > full_dose.units())
       and (result.verdict is not :within or is_all_heard(@state, stays))
       and exposure.is_main_source(
         result.main_source,
@@ -181,7 +182,7 @@ spec fn is_all_heard(state: State, stays: [Stay]) -> Bool {
 // Whether a tally counts each saved minute of the stays once, and so misses no gap or overload.
 spec fn Day.is_counted(self, total: Tally, stays: [Stay]) -> Bool {
   minutes = saved_minutes(@state, @assumed, stays)
-  total.dose == exposure.dose_of(minutes, @criterion)
+  total.dose.units() == exposure.dose_of(minutes, @criterion)
     and total.measured == minutes.count(minute => exposure.is_fully_heard(minute.heard))
     and total.measured + total.unmeasured == minutes.size
     and total.overloaded == minutes.count(minute => minute.heard.overloaded)
@@ -199,8 +200,9 @@ fn Day.assess(self, shift: Shift) -> Exposure {
   }
 
   claim if succeeds and calendar.stays(shift, @date, @clocks) returns stays {
-    result.total.dose == exposure.dose_of(saved_minutes(@state, @assumed, stays), @criterion)
-      and (result.verdict is :over) == (result.total.dose > full_dose)
+    result.total.dose.units()
+        == exposure.dose_of(saved_minutes(@state, @assumed, stays), @criterion)
+      and (result.verdict is :over) == (result.total.dose.units() > full_dose.units())
       and exposure.is_main_source(
         result.main_source(),
         saved_minutes(@state, @assumed, stays),

@@ -16,11 +16,13 @@ pub fn WorkedDay.new(date: Date, take assessed: Exposure) -> WorkedDay {
 
 // ## What the claims mean
 
-pub spec fn total_dose(days: [WorkedDay]) -> Int { days.sum(day => day.assessed.total.dose) }
+pub spec fn total_dose(days: [WorkedDay]) -> Int {
+  days.sum(day => day.assessed.total.dose.units())
+}
 
 // Whether a tally has the dose and the minutes of all the days, each counted once.
 pub spec fn is_total_of(tally: Tally, days: [WorkedDay]) -> Bool {
-  tally.dose == total_dose(days)
+  tally.dose.units() == total_dose(days)
     and tally.measured == days.sum(day => day.assessed.total.measured)
     and tally.unmeasured == days.sum(day => day.assessed.total.unmeasured)
     and tally.overloaded == days.sum(day => day.assessed.total.overloaded)
@@ -38,7 +40,8 @@ spec fn all_visits(days: [WorkedDay]) -> [Source] { days.flat_map(day => day.ass
 
 // Whether a tally has the dose and the minutes of just that area's visits.
 spec fn is_tally_of(area: Name, tally: Tally, visits: [Source]) -> Bool {
-  tally.dose == visits.sum(visit => if visit.area == area { visit.tally.dose } else { 0 })
+  tally.dose.units()
+      == visits.sum(visit => if visit.area == area { visit.tally.dose.units() } else { 0 })
     and tally.measured
       == visits.sum(visit => if visit.area == area { visit.tally.measured } else { 0 })
     and tally.unmeasured
@@ -55,12 +58,12 @@ pub fn add_up(days: [WorkedDay]) -> Exposure {
   // Good days can't make up for one that wasn't measured.
   claim result.total.is_complete()
     == (not days.is_empty() and every day in days { day.is_fully_measured() })
-  claim (result.verdict is :over) == (total_dose(days) > 5 * full_dose)
+  claim (result.verdict is :over) == (total_dose(days) > 5 * full_dose.units())
   claim (result.verdict is :within)
-    == (total_dose(days) <= 5 * full_dose and result.total.is_complete())
+    == (total_dose(days) <= 5 * full_dose.units() and result.total.is_complete())
 
   // The areas account for the whole dose. Each is listed once with its own part, the largest first.
-  claim result.sources.sum(source => source.tally.dose) == result.total.dose
+  claim result.sources.sum(source => source.tally.dose.units()) == result.total.dose.units()
   claim every source in result.sources { is_tally_of(source.area, source.tally, all_visits(days)) }
   claim every visit in all_visits(days) {
     any source in result.sources { source.area == visit.area }
@@ -68,7 +71,7 @@ pub fn add_up(days: [WorkedDay]) -> Exposure {
 
   claim every j, later in result.sources {
     every earlier in result.sources[..j] {
-      earlier.area != later.area and earlier.tally.dose >= later.tally.dose
+      earlier.area != later.area and earlier.tally.dose.units() >= later.tally.dose.units()
     }
   }
 
@@ -97,7 +100,9 @@ fn total_of(days: [WorkedDay]) -> Tally {
       total == Tally {}
     }
 
+    spec was_complete = at == 0 or total.is_complete()
     total = total.plus(day.assessed.total)
+    prove total.is_complete() == (was_complete and day.is_fully_measured())
   }
 
   total
@@ -105,13 +110,15 @@ fn total_of(days: [WorkedDay]) -> Tally {
 
 // The areas are in the order first visited.
 fn totals_by_area(visits: [Source]) -> Map<Name, Tally> {
-  claim result.values().sum(tally => tally.dose) == visits.sum(visit => visit.tally.dose)
+  claim result.values().sum(tally => tally.dose.units())
+    == visits.sum(visit => visit.tally.dose.units())
   claim every area: Name { is_tally_of(area, result.get(area) else Tally {}, visits) }
   claim every visit in visits { result.has(visit.area) }
 
   var by_area = Map<Name, Tally>()
   for at, visit in visits {
-    invariant by_area.values().sum(tally => tally.dose) == visits[..at].sum(each => each.tally.dose)
+    invariant by_area.values().sum(tally => tally.dose.units())
+      == visits[..at].sum(each => each.tally.dose.units())
     invariant every area: Name {
       is_tally_of(area, by_area.get(area) else Tally {}, visits[..at])
     }
@@ -123,22 +130,26 @@ fn totals_by_area(visits: [Source]) -> Map<Name, Tally> {
 }
 
 pub fn days_over(days: [WorkedDay]) -> Int {
-  claim result == days.count(day => day.assessed.total.dose > full_dose)
+  claim result == days.count(day => day.assessed.total.dose.units() > full_dose.units())
 
   days.count(day => day.assessed.verdict is :over)
 }
 
 // The day with the largest dose, and the first of equals, unless every dose is zero.
 pub fn worst_day(days: [WorkedDay]) -> Date? {
-  claim (result is none) == every day in days { day.assessed.total.dose == 0 }
+  claim (result is none) == every day in days { day.assessed.total.dose.units() == 0 }
   claim if result is some(date) {
     any i, named in days {
       named.date == date
-        and (every day in days { day.assessed.total.dose <= named.assessed.total.dose })
-        and (every day in days[..i] { day.assessed.total.dose < named.assessed.total.dose })
+        and (every day in days {
+          day.assessed.total.dose.units() <= named.assessed.total.dose.units()
+        })
+        and (every day in days[..i] {
+          day.assessed.total.dose.units() < named.assessed.total.dose.units()
+        })
     }
   }
 
   worst = try days.max_by(day => day.assessed.total.dose)
-  if worst.assessed.total.dose == 0 { none } else { worst.date }
+  if worst.assessed.total.dose.is_zero() { none } else { worst.date }
 }

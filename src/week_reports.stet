@@ -66,7 +66,7 @@ fn Week.row(self, job: Name, shifts: [DatedShift]) -> WeekRow {
     any Week.assess(_, assessed) returned days {
       assessed == shifts
         and week.is_total_of(result.figures.total, days)
-        and (result.figures.verdict is :over) == (week.total_dose(days) > 5 * full_dose)
+        and (result.figures.verdict is :over) == (week.total_dose(days) > 5 * full_dose.units())
         and result.figures.verdict == week.add_up(days).verdict
         and result.figures.main_source == week.add_up(days).main_source()
         and result.worst_day == week.worst_day(days)
@@ -87,7 +87,7 @@ fn Week.row(self, job: Name, shifts: [DatedShift]) -> WeekRow {
     result.days_over == shifts.count(dated => {
       calendar.stays(dated.shift, dated.date, @first.clocks) returns stays
         and exposure.dose_of(saved_minutes(@first.state, @first.assumed, stays), @first.criterion)
-          > full_dose
+          > full_dose.units()
     })
   }
 
