@@ -1,6 +1,7 @@
 #!/usr/bin/env python3
 """Stops the built server while it's working on long reports. Work takes no time in a scenario test,
 so only here does a shutdown run out of patience with one."""
+import calendar
 import os
 import socket
 import subprocess
@@ -13,11 +14,14 @@ STOPPING = b"ERR stopping: the server is shutting down\n"
 # Together the reports need about a minute, and a shutdown waits four seconds.
 JOBS, HYGIENISTS, WEEKLY_HYGIENISTS = 1000, 40, 5
 
+# After this many seconds the listener ends the connections, and whether one gets its replies is luck.
+LISTENERS_PATIENCE = 3.4
 
-def start_server():
+
+def start_server(data="data", zone="UTC"):
     address = f"127.0.0.1:{PORT}"
     server = subprocess.Popen(
-        [os.environ["PROGRAM"], "--listen", address, "--meters", address, "--zone", "UTC"],
+        [os.environ["PROGRAM"], "--listen", address, "--meters", address, "--zone", zone, "--data", data],
         env={**os.environ, "HYGIENISTS": f"ann:{TOKEN}", "METERS": "press:press-0123456789abcdef"},
         stdout=subprocess.PIPE,
     )
@@ -41,19 +45,19 @@ def sign_in():
     return stream
 
 
-def hear_a_day():
+def hear_days(first, days):
     with socket.socket(type=socket.SOCK_DGRAM) as meter:
         meter.settimeout(60)
         meter.connect(("127.0.0.1", PORT))
-        for start in range(0, 24 * 60 * 60, 60):
+        for start in range(first, first + days * 24 * 60 * 60, 60):
             meter.send(f"press-0123456789abcdef {start} 60 80 ok".encode())
             assert meter.recv(512) == f"OK {start} 60\n".encode()
 
 
-def main():
+def cut_reports_short():
     server = start_server()
     try:
-        hear_a_day()
+        hear_days(0, 1)
         ann = sign_in()
         expect_ok(ann, "LIMIT 85 3")
         for number in range(JOBS):
@@ -80,6 +84,48 @@ def main():
         assert [ann.readline() for _ in range(3)][2] == b"verdict within\n"
     finally:
         server.kill()
+        server.wait()
 
 
-main()
+def replies(stream):
+    """All that arrives before the server closes the connection, as each reply's lines."""
+    found = [[]]
+    for line in stream:
+        found[-1].append(line)
+        if line.startswith((b"OK", b"ERR")):
+            found.append([])
+    assert found.pop() == [], "a reply was cut off"
+    return found
+
+
+def answer_two_reports_on_each_connection():
+    """The owner's case."""
+    server = start_server("weeks", "Europe/London")
+    try:
+        hear_days(calendar.timegm((2024, 1, 8, 0, 0, 0)), 9)
+        ann = sign_in()
+        expect_ok(ann, "LIMIT 85 3")
+        for number in range(JOBS):
+            expect_ok(ann, f"ROTA job{number} 2024-01-08 06:00 press 18:00")
+
+        waiting = [sign_in() for _ in range(80)]
+        for stream in waiting:
+            send(stream, "WEEK REPORT 2024-01-08\nWEEK REPORT 2024-01-09")
+        time.sleep(0.3)
+        stopped = time.monotonic()
+        server.terminate()
+
+        for stream in waiting:
+            answered = replies(stream)
+            assert len(answered) == 2, answered
+            for reply in answered:
+                assert reply == [STOPPING] or (len(reply), reply[-1]) == (JOBS + 3, b"OK\n"), reply[:3]
+        assert 2.5 <= time.monotonic() - stopped < LISTENERS_PATIENCE
+        assert server.wait(30) == 0
+    finally:
+        server.kill()
+        server.wait()
+
+
+cut_reports_short()
+answer_two_reports_on_each_connection()
