@@ -3,7 +3,7 @@ import tasks
 import time
 import server/scenarios {
   checkpoint, count_writes_containing, move_clock, power_loss, run_command, send_sigterm,
-  set_disk_fault, start, udp_connect_to, write_bytes,
+  set_disk_fault, start, udp_connect_to, write_bytes, write_bytes_until,
 }
 
 with scenarios
@@ -642,6 +642,46 @@ test "a shutdown doesn't wait for meters or for an idle hygienist" {
     since = checkpoint()
     send_sigterm()
     expect since.exit_codes() == [0] and checkpoint().at - since.at < 1_000
+  })
+}
+
+const each_report: [Str; 6] = [
+  "REPORT 2027-01-04",
+  "JOB fitter 2027-01-04",
+  "WHATIF fitter 2027-01-04 06:00 weld 06:01",
+  "WEEK REPORT 2027-01-04",
+  "WEEK JOB fitter 2027-01-04",
+  "WEEK WHATIF fitter 2027-01-04 06:00 weld 06:01",
+]
+
+// A report takes no time here, so changes on a slow disk keep the rest waiting, until before or
+// after each of the shutdown's deadlines. test/shutdown.py has reports that take long themselves.
+test "a shutdown answers every request that was waiting, and saves just the changes that it confirms" {
+  with_server(() => {
+    changes = each(1, 6, 11, 12, 13, 40)
+    expect ask("LIMIT 85 3") == ["OK"] and ask("ROTA fitter 2027-01-04 06:00 weld 06:02") == ["OK"]
+    when_idle = each_report.map(request => "{send("ann", request)}\n")
+    stopping = "ERR stopping: the server is shutting down\n"
+
+    set_disk_fault(:slow(250ms))
+    requests = List.filled_by(changes, i => "ROTA job{i} 2027-01-04 off")
+      + each_report.map(request => "{request}")
+    (reply, _) = tasks.all(
+      () => write_bytes_until("ann", "{requests.join("\n")}\n", 10s, so_far => so_far.is_closed()),
+      () => {
+        _ = tasks.sleep(100ms)
+        send_sigterm()
+      },
+    )
+
+    set_disk_fault(:ok)
+    start([])
+    sign_in("bo")
+    saved = send("bo", "JOBS").lines().count(job => job.starts_with("job"))
+    reports = if changes < 11 { when_idle.join("") } else { stopping.repeat(6) }
+    expect saved == min(changes, 13)
+    expect reply.bytes().utf8_lossy()
+      == "OK\n".repeat(saved) + stopping.repeat(changes - saved) + reports
   })
 }
 

@@ -3,6 +3,7 @@
 so only here does a shutdown run out of patience with one."""
 import calendar
 import os
+import random
 import socket
 import subprocess
 import time
@@ -16,6 +17,22 @@ JOBS, HYGIENISTS, WEEKLY_HYGIENISTS = 1000, 40, 5
 
 # After this many seconds the listener ends the connections, and whether one gets its replies is luck.
 LISTENERS_PATIENCE = 3.4
+
+# README.md promises to answer this many waiting requests, on this many connections.
+MOST_WAITING, MOST_CONNECTIONS = 10_000, 500
+
+# Requests of each kind, and how many lines a whole reply has.
+LINES = {
+    "REPORT 2024-01-08": JOBS + 3,
+    "JOB job0 2024-01-08": 7,
+    "WHATIF job0 2024-01-08 06:00 press 07:00": 13,
+    "WEEK REPORT 2024-01-08": JOBS + 3,
+    "WEEK REPORT 2024-01-09": JOBS + 3,
+    "WEEK JOB job0 2024-01-08": 14,
+    "WEEK WHATIF job0 2024-01-08 06:00 press 06:00": 29,
+    "LIMIT": 2,
+    "ROTA job0 2030-01-01 off": 1,
+}
 
 
 def start_server(data="data", zone="UTC"):
@@ -98,8 +115,7 @@ def replies(stream):
     return found
 
 
-def answer_two_reports_on_each_connection():
-    """The owner's case."""
+def set_up_the_week():
     server = start_server("weeks", "Europe/London")
     try:
         hear_days(calendar.timegm((2024, 1, 8, 0, 0, 0)), 9)
@@ -107,19 +123,28 @@ def answer_two_reports_on_each_connection():
         expect_ok(ann, "LIMIT 85 3")
         for number in range(JOBS):
             expect_ok(ann, f"ROTA job{number} 2024-01-08 06:00 press 18:00")
+    finally:
+        server.kill()
+        server.wait()
 
-        waiting = [sign_in() for _ in range(80)]
-        for stream in waiting:
-            send(stream, "WEEK REPORT 2024-01-08\nWEEK REPORT 2024-01-09")
+
+def answer_all_that_wait(queues):
+    """Sends each list of requests on a connection of its own, and stops the server. Together they're
+    too much work for a shutdown."""
+    server = start_server("weeks", "Europe/London")
+    try:
+        waiting = [sign_in() for _ in queues]
+        for stream, requests in zip(waiting, queues):
+            send(stream, "\n".join(requests))
         time.sleep(0.3)
         stopped = time.monotonic()
         server.terminate()
 
-        for stream in waiting:
+        for stream, requests in zip(waiting, queues):
             answered = replies(stream)
-            assert len(answered) == 2, answered
-            for reply in answered:
-                assert reply == [STOPPING] or (len(reply), reply[-1]) == (JOBS + 3, b"OK\n"), reply[:3]
+            assert len(answered) == len(requests), (len(answered), len(requests))
+            for request, reply in zip(requests, answered):
+                assert reply == [STOPPING] or (len(reply), reply[-1]) == (LINES[request], b"OK\n"), reply[:3]
         assert 2.5 <= time.monotonic() - stopped < LISTENERS_PATIENCE
         assert server.wait(30) == 0
     finally:
@@ -128,4 +153,9 @@ def answer_two_reports_on_each_connection():
 
 
 cut_reports_short()
-answer_two_reports_on_each_connection()
+set_up_the_week()
+answer_all_that_wait([["WEEK REPORT 2024-01-08", "WEEK REPORT 2024-01-09"]] * 80)  # the owner's case
+answer_all_that_wait([["WEEK REPORT 2024-01-08"] * MOST_WAITING])
+rng = random.Random(1)
+on_each = MOST_WAITING // MOST_CONNECTIONS
+answer_all_that_wait([rng.choices(list(LINES), k=on_each) for _ in range(MOST_CONNECTIONS)])
