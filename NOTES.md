@@ -82,8 +82,7 @@
   meanwhile may be in some rows and not in others.
 - A week that runs past the year 9999 gets `ERR far` even if nobody works in it, and so does one with
   a shift that would end after that year.
-- A shutdown gives REPORT and WEEK REPORT two and a half seconds to finish. One that's cut short gets
-  `ERR stopping`, and none of its rows.
+- Hygienists' requests take turns, so one may wait for a row of each long report that's under way.
 - Readings are kept for good, and an old one is accepted at any time.
 - There may be 1,000 jobs with 4,000 rotas each, and 100 areas with an assumed level. A request's line
   may have 4,096 bytes, and a datagram 512. A connection is closed after 15 idle minutes.

@@ -112,6 +112,13 @@ A pattern is parts separated by the word `/`, as in `5x 06:00 press 14:00 / 2x o
 
 A name is 1 to 32 of a-z, 0-9, `-` and `_`. Nothing is encrypted, so keep both ports on a network that you trust.
 
+## Stopping
+SIGTERM or Ctrl-C stops the server. It goes on answering the requests that have already arrived, and both of these times count once, from the signal:
+- After 2.5 seconds, any of the six reports that's unfinished or still waiting gets `ERR stopping`, and none of its rows.
+- After 3 seconds, any other request that hasn't begun gets `ERR stopping`, and changes nothing.
+
+That answers up to 10,000 waiting requests in all, on up to 500 connections. Any connection that's left after 3.4 seconds is closed with no more replies. That can happen beyond those numbers, or if the client has stopped reading or the disk has stalled.
+
 ## What's proved
 All of these rules have the same bounds:
 - They're about the figures that the server works out. Reading a request, and printing and sending its reply, are only tested.
@@ -137,6 +144,9 @@ All of these rules have the same bounds:
 - Each area where the job spent a minute is listed once, with its own dose and minutes, even if nothing was heard there. The areas' doses add up to the total, and go from largest to smallest.
 - A job's row in REPORT has that verdict, dose and minutes. Unless the dose is zero it names a main source, and no other area has a larger dose.
 - JOB shows the job's shift with that shift's figures, and WHATIF shows each of its shifts with its own. Which of the two WHATIF calls the rota, and which the proposal, is only tested.
+
+**Zones**
+- The first line of each of the six reports ends with the name of the zone in which its shifts were placed. That this is the name that was given after `--zone`, and the words before it, are only tested.
 
 **Assumed levels**
 - A second with a reading adds that reading's dose, whatever is assumed. A second with none adds the dose of its own area's assumed level, or nothing if the area has none.
@@ -174,4 +184,4 @@ All of these rules have the same bounds:
 - The lists of assumed levels in ASSUME and under a heading, the quota of 100, and that a report is as before once they're all removed. test/assumed.py runs the owner's cases on the built server, and test/week_model.py compares its weeks both with no assumed levels and with 100.
 - That confirmed readings survive crashes, power failures and a bad disk, and that the limit, rotas and assumed levels survive a power failure. That a report fails, and a meter gets `ERR down`, if saved readings can't be read. That a report is finished if the server is only busy or the store is rewriting its files.
 - That a meter's token isn't taken for a hygienist's, or the other way round. That replies to meters and strangers don't depend on what's saved, and that no token is logged or saved.
-- That a report which a shutdown cuts short gets `ERR stopping` and none of its rows, which test/shutdown.py checks on the built server.
+- That a shutdown answers every waiting request in time, and that a report which it cuts short gets `ERR stopping` and none of its rows. test/shutdown.py checks that on the built server, with 10,000 requests on one connection and on 500.

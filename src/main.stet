@@ -14,8 +14,10 @@ import server/saved_state
 import server/saved_state_disk
 import ./meters
 import ./names { Name }
+import ./shutdown
 import ./state { database }
 import ./talk
+import ./turns { Turns }
 
 // The saved data is reached only by a hygienist who has signed in, or to save a meter's reading.
 claim never uses saved_state.Database.state except [talk.serve_requests]
@@ -70,14 +72,18 @@ fn serve(options: Options, callers: Callers, clocks: Zone) {
     connection => talk.handle_connection(edit connection, callers.hygienists, clocks),
     talk.send_goodbye,
     background: () => {
-      meters.serve(socket, callers.meters)
-      if not tasks.is_canceled() {
-        Log.line("the meters' socket failed")
-        tasks.quit(1)
-      }
+      _ = tasks.all(() => serve_meters(socket, callers.meters), shutdown.count_down)
     },
   )
   if not has_listened { tasks.quit(1) }
+}
+
+fn serve_meters(socket: net.Socket, tokens: config.Tokens) {
+  meters.serve(socket, tokens)
+  if not tasks.is_canceled() {
+    Log.line("the meters' socket failed")
+    tasks.quit(1)
+  }
 }
 
 // The exit code is 2 for a bad setting, 3 if the data is in use, 4 if it's damaged, and 1 for any
@@ -89,7 +95,7 @@ fn main() {
   clocks =
     tzdata.load(options.zone) else fail config.exit_error(2, "--zone isn't a known time zone")
   data: Path = options.data?.path() else "data"
-  with saved_state.Store = saved_state_disk.open_in(database, data) {
+  with saved_state.Store = saved_state_disk.open_in(database, data), Turns = turns.one_at_a_time() {
     database.upkeep().run(() => serve(options, callers, clocks))
   }
 }

@@ -16,6 +16,7 @@ import ./names { Name }
 import ./rejection { Rejection }
 import ./rota { Rota, Shift }
 import ./state { AssumedLevels, database, State }
+import ./turns
 import ./week { WorkedDay }
 
 // The shifts that begin on one date, and all that's needed to assess them.
@@ -76,7 +77,7 @@ pub fn Day.summary(self) -> List<Text> {
       == jobs[..at].filter(each => @state.shift_on(each, @date) is not none)
 
     // Readings go on being saved during a long report.
-    if not tasks.yield_now() { fail Rejection.stopping }
+    turns.wait_for_next_row()
     shift = @state.shift_on(job, @date) else continue
     rows.push(@with_latest_readings().row(job, shift))
   }

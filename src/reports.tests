@@ -6,7 +6,7 @@ import server/saved_state_disk
 import ./minutes { Reading, UnixSecond }
 import ./rota { Stint }
 
-with Fs, Disk, FileInfo, FileControl = FakeDisk.new()
+with Fs, Disk, FileInfo, FileControl = FakeDisk.new(), turns.Turns = turns.one_at_a_time()
 
 const first_day = Date { year: 1970, month: 1, day: 1 }
 

@@ -2,7 +2,6 @@
 // OK or ERR. A change gets its OK only once it's on disk.
 import error
 import net
-import tasks
 import zone { Zone }
 import server/auth_throttle
 import server/config
@@ -14,6 +13,7 @@ import ./decibels
 import ./protocol { Request }
 import ./rejection { Rejection }
 import ./reports
+import ./shutdown
 import ./state { database, State }
 
 const max_line_size = 4_096
@@ -21,12 +21,8 @@ const max_line_size = 4_096
 pub const options: listener.Options = listener.Options {
   idle_timeout: 15m,  // A person may be typing.
   request_read_timeout: 60s,
-  shutdown_timeout: 4s,
+  shutdown_timeout: shutdown.timeout,
 }
-
-// How long a shutdown lets a long report go on. The listener allows 3.4 s, but it kills a report
-// that's in the middle of a row just then, and that hygienist would get no reply.
-const report_grace = 2.5s
 
 pub fn handle_connection(
   edit connection: listener.Connection,
@@ -53,7 +49,7 @@ fn serve_requests(edit connection: listener.Connection, clocks: Zone) {
   loop {
     connection.mark_idle()  // A shutdown doesn't wait for a connection that is between requests.
     line = connection.read_line(max_line_size)
-    lines = respond(protocol.parse(line), clocks) catch e {
+    lines = respond_in_time(protocol.parse(line), clocks) catch e {
       match e {
         // The client may be speaking another protocol, so its later lines mustn't run as commands.
         Rejection(:unknown) => return connection.send(refusal(:unknown))
@@ -81,6 +77,10 @@ pub fn send_goodbye(socket: net.Conn, reason: listener.EndReason) {
 }
 
 fn refusal(reason: Rejection) -> Text { "ERR {reason.code()}: {reason.explanation}\n" }
+
+fn respond_in_time(request: Request, clocks: Zone) -> List<Text> {
+  shutdown.if_in_time(request.is_report(), () => respond(request, clocks))
+}
 
 // Returns the lines that come before OK.
 fn respond(request: Request, clocks: Zone) -> List<Text> {
@@ -121,24 +121,13 @@ fn respond(request: Request, clocks: Zone) -> List<Text> {
     :drop_assumed_level(area) => save(state => state.drop_assumed_level(area))
     :list_assumed_levels =>
       database.state().assumed_levels().map((area, level) => "{area} {decibels.text(level)}")
-    :report_day(date) =>
-      tasks.cancel_when(() => reports.day(date, clocks).summary(), wait_out_grace)
+    :report_day(date) => reports.day(date, clocks).summary()
     :report_job(job, date) => reports.day(date, clocks).job_report(job)
     :what_if(job, date, proposed) => reports.day(date, clocks).what_if(job, proposed)
-    :report_week(from) =>
-      tasks.cancel_when(() => reports.week_from(from, clocks).summary(), wait_out_grace)
+    :report_week(from) => reports.week_from(from, clocks).summary()
     :report_job_week(job, from) => reports.week_from(from, clocks).job_report(job)
     :what_if_week(job, from, proposed) => reports.week_from(from, clocks).what_if(job, proposed)
   }
-}
-
-// Returns when a shutdown has no more time for a report, or when it's canceled.
-fn wait_out_grace() {
-  while not listener.is_stopping() {
-    if tasks.sleep(50ms) is not :woke { return }
-  }
-
-  _ = tasks.sleep(report_grace)
 }
 
 // Makes a change, whose reply has no lines before its OK.

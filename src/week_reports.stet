@@ -49,7 +49,7 @@ pub fn Week.summary(self) -> List<Text> {
       == jobs[..at].filter(each => not @shifts_of(each).is_empty())
 
     // Readings go on being saved during a long report.
-    if not tasks.yield_now() { fail Rejection.stopping }
+    turns.wait_for_next_row()
     shifts = @shifts_of(job)
     if shifts.is_empty() { continue }
     rows.push(@with_latest_readings().row(job, shifts))
