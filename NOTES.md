@@ -1,12 +1,7 @@
 # Notes
 
 ## Open questions
-1. Should an assumed level ever let a job be called `within`? As built it doesn't: its minutes are
-   still unmeasured, so by rules 1 and 9 the job is `over` or `unknown`, and WHATIF gives no figure
-   for the change.
-2. Should a figure that rests on an assumed level have a mark of its own? As built it keeps the `>=`
-   of its unmeasured minutes, though it's a lower bound only if the area was at least as loud as
-   assumed. A quieter reading that comes later lowers it, and can end an `over`.
+None.
 
 ## Rules that must always hold
 1. A job is never called within the limit if a minute of its shift went unmeasured, if a meter was
@@ -49,6 +44,8 @@
   than a minute from now.
 - A second with no reading adds to the dose at its area's assumed level, if there is one. That goes
   for every date, so a shift that's still to come can already be `over`.
+- A figure that rests on an assumed level has no mark but the `>=` of its unmeasured minutes. A quieter
+  reading that comes later lowers it, and can end an `over`.
 - While any area has an assumed level, every report lists them all under its heading, even those
   that it doesn't use.
 - An assumed level is read like a meter's level or the limit, by its value, so `85.50` is 85.5. It can
