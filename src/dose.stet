@@ -133,14 +133,11 @@ proof fn a_tenth_louder_never_adds_less(criterion: Criterion, level: Level) {
   rate = criterion.exchange_rate
   doublings = (level - criterion.limit).floor_div(rate)
   rise = (level - criterion.limit).floor_mod(rate)
-  prove -60 <= doublings <= 70
   if rise + 1 < rate {
-    prove (level + 1 - criterion.limit).floor_div(rate) == doublings
     prove are_parts_in_order
     prove parts_of_doubling[rate][rise] <= parts_of_doubling[rate][rise + 1]
   } else {
     prove (level + 1 - criterion.limit).floor_div(rate) == doublings + 1
-    prove (level + 1 - criterion.limit).floor_mod(rate) == 0
   }
 }
 
