@@ -1,84 +1,18 @@
 #!/usr/bin/env python3
 """Runs the built server on real sockets at its largest sizes, and compares its report with a plain
 model. Readings are shuffled, repeated and overlapped, and the server is killed before it reports."""
-import calendar
-import os
 import random
-import socket
-import subprocess
+import sys
 import time
 
-PORT = int(os.environ["PORT"])
-MIDNIGHT = calendar.timegm((2024, 1, 8, 0, 0, 0))
-DAY = 24 * 60 * 60
+sys.dont_write_bytecode = True
+from harness import DAY, Hygienist, Server, deliver, hear, rows_of, unix_time
+
+MIDNIGHT = unix_time("2024-01-08")
 LIMIT, EXCHANGE_RATE = 87.0, 4.0
 AREAS = [f"a{n}" for n in range(12)]
 MAX_JOBS, MAX_ROTAS, MAX_LINE = 1000, 4000, 4096
 rng = random.Random(1)
-
-
-def token(name):
-    return f"{name}-0123456789abcdef"
-
-
-def start_server():
-    meters = ",".join(f"{area}:{token(area)}" for area in AREAS)
-    address = f"127.0.0.1:{PORT}"
-    server = subprocess.Popen(
-        [os.environ["PROGRAM"], "--listen", address, "--meters", address, "--zone", "UTC"],
-        env={**os.environ, "HYGIENISTS": f"ann:{token('ann')}", "METERS": meters},
-        stdout=subprocess.PIPE,
-    )
-    assert server.stdout.readline().startswith(b"listening")
-    return server
-
-
-class Hygienist:
-    def __init__(self):
-        self.stream = socket.create_connection(("127.0.0.1", PORT), timeout=120).makefile("rw")
-        self.ask(f"AUTH {token('ann')}")
-
-    def send(self, request):
-        print(request, file=self.stream, flush=True)
-
-    def reply(self, ending="OK"):
-        lines = []
-        for line in self.stream:
-            if line.startswith(("OK", "ERR")):
-                assert line.startswith(ending), line
-                return lines
-            lines.append(line.split())
-        raise AssertionError("the server hung up")
-
-    def ask(self, request, ending="OK"):
-        self.send(request)
-        return self.reply(ending)
-
-
-def deliver(readings):
-    """Sends readings in batches, and repeats each until it's confirmed."""
-    for at in range(0, len(readings), 100):
-        waiting = {}
-        # A socket for each reading tells apart the replies to those that cover the same seconds.
-        for area, start, seconds, level, status in readings[at : at + 100]:
-            meter = socket.socket(type=socket.SOCK_DGRAM)
-            meter.settimeout(2)
-            meter.connect(("127.0.0.1", PORT))
-            datagram = f"{token(area)} {MIDNIGHT + start} {seconds} {level} {status}".encode()
-            meter.send(datagram)
-            waiting[meter] = (datagram, f"OK {MIDNIGHT + start} {seconds}\n".encode())
-        for meter, (datagram, confirmation) in waiting.items():
-            with meter:
-                assert wait_for_reply(meter, datagram) == confirmation
-
-
-def wait_for_reply(meter, datagram):
-    for _ in range(30):
-        try:
-            return meter.recv(512)
-        except socket.timeout:
-            meter.send(datagram)
-    raise AssertionError("a reading was never confirmed")
 
 
 def make_readings():
@@ -92,7 +26,7 @@ def make_readings():
             status = "overload" if is_faulty and number == 1 else "ok"
             level = round(rng.uniform(60, 75 + 1.5 * number), 1)
             if not (is_faulty and number == 0):
-                readings.append((area, start, seconds, level, status))
+                readings.append((area, MIDNIGHT + start, seconds, level, status))
             start += seconds
     readings += rng.sample(readings, 1000)
     readings += [(a, s + 7, n, 80.0, "ok") for a, s, n, _, _ in rng.sample(readings, 1000)]
@@ -104,7 +38,7 @@ def model_minutes(readings):
     """Maps an area and a minute to its percentage of a dose, and whether it's whole and overloaded."""
     loudest, overloads = {}, set()
     for area, start, seconds, level, status in readings:
-        for second in range(start, start + seconds):
+        for second in range(start - MIDNIGHT, start - MIDNIGHT + seconds):
             loudest[area, second] = max(level, loudest.get((area, second), level))
             if status == "overload":
                 overloads.add((area, second // 60))
@@ -149,34 +83,30 @@ def check_row(row, places, minutes):
 def main():
     readings = make_readings()
     shifts = {f"job{n}": make_shift(rng.choice([1, 2, 5, 400])) for n in range(MAX_JOBS)}
-    server = start_server()
-    try:
+    with Server(AREAS, zone="UTC") as server:
         began = time.monotonic()
         deliver(readings)
         print(f"{len(readings)} readings took {time.monotonic() - began:.1f} s")
 
-        ann = Hygienist()
-        ann.ask(f"LIMIT {LIMIT} {EXCHANGE_RATE}")
+        ann = Hygienist(timeout=120)
+        ann.expect(f"LIMIT {LIMIT} {EXCHANGE_RATE}")
         for job, (words, _) in shifts.items():
-            ann.ask(f"ROTA {job} 2024-01-08 {words}")
-        ann.ask("ROTA extra 2024-01-08 off", "ERR full")
+            ann.expect(f"ROTA {job} 2024-01-08 {words}")
+        ann.expect_refusal("ROTA extra 2024-01-08 off", "full")
         longest, _ = make_shift(430)
         for year in range(3000, 3000 + MAX_ROTAS - 1):
-            ann.ask(f"ROTA job0 {year}-01-01 {longest}".ljust(MAX_LINE))
-        ann.ask("ROTA job0 9000-01-01 off", "ERR full")
+            ann.expect(f"ROTA job0 {year}-01-01 {longest}".ljust(MAX_LINE))
+        ann.expect_refusal("ROTA job0 9000-01-01 off", "full")
 
-        server.kill()
-        server.wait()
-        server = start_server()
-        ann = Hygienist()
-        assert len(ann.ask("ROTAS job0")) == MAX_ROTAS
-        assert ann.ask(f"WHATIF job0 2024-01-08 {longest}")[-1][0] == "change"
+        server.crash_and_restart(ann)
+        assert len(ann.rows("ROTAS job0")[:-1]) == MAX_ROTAS
+        assert ann.rows(f"WHATIF job0 2024-01-08 {longest}")[-2].startswith("change ")
 
         began = time.monotonic()
         ann.send("REPORT 2024-01-08")
-        deliver([(AREAS[0], 2 * DAY, 60, 90.0, "ok")])
+        hear(AREAS[0], [MIDNIGHT + 2 * DAY], 90.0)
         print(f"a reading during the report took {time.monotonic() - began:.2f} s")
-        rows = ann.reply()[2:]
+        rows = [row.split() for row in rows_of(ann.reply())[2:-1]]
         print(f"the report took {time.monotonic() - began:.1f} s")
 
         minutes = model_minutes(readings)
@@ -185,10 +115,8 @@ def main():
         for row in rows:
             check_row(row, shifts[row[0]][1], minutes)
 
-        server.terminate()
-        assert server.wait(10) == 0
-    finally:
-        server.kill()
+        server.process.terminate()
+        assert server.process.wait(10) == 0
 
 
 main()
