@@ -1,31 +1,23 @@
 #!/usr/bin/env python3
-"""Runs the owner's cases for assumed levels on the built server. They go on from those for weeks."""
+"""Checks assumed levels against worked examples, on the built server. Each step goes on from the one
+before."""
 import sys
 
 sys.dont_write_bytecode = True
-import weeks
-from weeks import DAY, MONDAY, Server, hear
+import sample_week
+from harness import Hygienist, Server, hear, unix_time
 
 
-def assume(server, *requests):
-    for words in requests:
-        server.expect(f"ASSUME {words}", "OK\n")
+def set_and_remove(ann):
+    ann.expect("ASSUME", "OK\n")
+    ann.assume("yard 94", "dock 100.5")
+    ann.expect("ASSUME", "dock 100.5\nyard 94.0\nOK\n")
+    ann.assume("dock none")
+    ann.expect_refusal("ASSUME dock none", "missing")
 
 
-def verdicts_and_totals(server, request):
-    return [row for row in server.rows(request) if row.startswith(("verdict", "TOTAL", "change"))]
-
-
-def set_and_remove(server):
-    server.expect("ASSUME", "OK\n")
-    assume(server, "yard 94", "dock 100.5")
-    server.expect("ASSUME", "dock 100.5\nyard 94.0\nOK\n")
-    assume(server, "dock none")
-    server.expect_refusal("ASSUME dock none", "missing")
-
-
-def report_the_day(server):
-    assert server.rows("JOB driver 2024-01-12")[1:] == [
+def report_the_day(ann):
+    assert ann.rows("JOB driver 2024-01-12")[1:] == [
         "assumed yard 94.0 dB",
         "rota 06:00 packing 13:00 yard 14:00",
         "verdict over",
@@ -35,88 +27,81 @@ def report_the_day(server):
         "TOTAL >=121.9% >=85.9 420 60 0",
         "OK",
     ]
-    assert server.rows("REPORT 2024-01-12")[3] == "driver over yard 82.1% >=121.9% >=85.9 420 60 0"
+    assert ann.rows("REPORT 2024-01-12")[3] == "driver over yard 82.1% >=121.9% >=85.9 420 60 0"
 
 
-def report_the_week(server):
-    assume(server, "yard 103")
-    assert server.rows("WEEK REPORT 2024-01-08")[3:5] == [
+def report_the_week(ann):
+    ann.assume("yard 103")
+    assert ann.rows("WEEK REPORT 2024-01-08")[3:5] == [
         "driver over 2024-01-12 yard 86.8% >=184.4% >=87.6 2340 60 0 5 1",
         "loader over 2024-01-08 press 100.0% 120.0% 85.8 720 0 0 6 0",
     ]
 
 
-def propose_the_yard(server):
+def propose_the_yard(ann):
     no_figure = "change unknown, since some minutes are unmeasured or overloaded"
-    assert verdicts_and_totals(server, "WHATIF loader 2024-01-08 06:00 yard 08:00") == [
+    assert ann.verdicts_and_totals("WHATIF loader 2024-01-08 06:00 yard 08:00") == [
         "verdict within",
         "TOTAL 100.0% 85.0 120 0 0",
         "verdict over",
         "TOTAL >=1600.0% >=97.0 0 120 0",
         no_figure,
     ]
-    rows = verdicts_and_totals(server, "WEEK WHATIF loader 2024-01-08 06:00 yard 08:00 / 6x off")
+    rows = ann.verdicts_and_totals("WEEK WHATIF loader 2024-01-08 06:00 yard 08:00 / 6x off")
     assert rows[2:] == ["verdict over", "TOTAL >=320.0% >=90.0 0 120 0", no_figure], rows
 
 
-def leave_readings_alone(server, before):
-    assume(server, "press 94", "packing 60")
-    lines = server.ask("JOB setter 2024-01-08").splitlines(keepends=True)
+def leave_readings_alone(ann, before):
+    ann.assume("press 94", "packing 60")
+    lines = ann.ask("JOB setter 2024-01-08").splitlines(keepends=True)
     assert lines.pop(1) == "assumed packing 60.0 dB, press 94.0 dB, yard 103.0 dB\n"
     assert "".join(lines) == before
-    rows = verdicts_and_totals(server, "JOB setter 2024-01-08")
+    rows = ann.verdicts_and_totals("JOB setter 2024-01-08")
     assert rows == ["verdict over", "TOTAL 212.5% 88.3 480 0 0"], rows
 
 
-def cover_a_silent_meter(server):
+def cover_a_silent_meter(server, ann):
     request = "JOB loader 2024-01-16"
-    assert verdicts_and_totals(server, request) == ["verdict over", "TOTAL >=200.0% >=88.0 0 120 0"]
-    hear("press", [MONDAY + 8 * DAY + 6 * 60 * 60], 30, "91 ok")
-    assert verdicts_and_totals(server, request) == ["verdict over", "TOTAL >=199.6% >=88.0 0 120 0"]
+    assert ann.verdicts_and_totals(request) == ["verdict over", "TOTAL >=200.0% >=88.0 0 120 0"]
+    hear("press", [unix_time("2024-01-16", "06:00")], 91, seconds=30)
+    assert ann.verdicts_and_totals(request) == ["verdict over", "TOTAL >=199.6% >=88.0 0 120 0"]
 
-    before = server.ask(request), server.ask("ASSUME")
-    server.stop()
-    server.start()
-    assert (server.ask(request), server.ask("ASSUME")) == before
+    before = ann.ask(request), ann.ask("ASSUME")
+    server.crash_and_restart(ann)
+    assert (ann.ask(request), ann.ask("ASSUME")) == before
 
 
-def refuse_bad_requests(server):
+def refuse_bad_requests(ann):
     for level in ["200.1", "85.25", "loud"]:
-        server.expect_refusal(f"ASSUME yard {level}", "level")
-    server.expect_refusal("ASSUME Yard 85", "name")
-    server.expect_refusal("ASSUME yard", "arguments")
-    server.expect("ASSUME", "packing 60.0\npress 94.0\nyard 103.0\nOK\n")
+        ann.expect_refusal(f"ASSUME yard {level}", "level")
+    ann.expect_refusal("ASSUME Yard 85", "name")
+    ann.expect_refusal("ASSUME yard", "arguments")
+    ann.expect("ASSUME", "packing 60.0\npress 94.0\nyard 103.0\nOK\n")
 
 
-def remove_them_all(server, before):
-    assume(server, "yard none", "press none", "packing none")
+def remove_them_all(ann, before):
+    ann.assume("yard none", "press none", "packing none")
     for request, reply in before.items():
-        server.expect(request, reply)
-
-
-def run_cases(server):
-    weeks.run_cases(server)
-    requests = ["JOB setter 2024-01-08", "JOB driver 2024-01-12", "WEEK REPORT 2024-01-08"]
-    before = {request: server.ask(request) for request in requests}
-
-    set_and_remove(server)
-    report_the_day(server)
-    report_the_week(server)
-    propose_the_yard(server)
-    leave_readings_alone(server, before["JOB setter 2024-01-08"])
-    cover_a_silent_meter(server)
-    refuse_bad_requests(server)
-    remove_them_all(server, before)
+        ann.expect(request, reply)
 
 
 def main():
-    server = Server(["press", "packing"])
-    server.start()
-    try:
-        run_cases(server)
-    finally:
-        server.stop()
+    with Server(sample_week.AREAS) as server:
+        ann = Hygienist()
+        sample_week.set_up(ann)
+        sample_week.overload_the_last_night()
+        sample_week.add_a_spare_job(ann)
+        requests = ["JOB setter 2024-01-08", "JOB driver 2024-01-12", "WEEK REPORT 2024-01-08"]
+        before = {request: ann.ask(request) for request in requests}
+
+        set_and_remove(ann)
+        report_the_day(ann)
+        report_the_week(ann)
+        propose_the_yard(ann)
+        leave_readings_alone(ann, before["JOB setter 2024-01-08"])
+        cover_a_silent_meter(server, ann)
+        refuse_bad_requests(ann)
+        remove_them_all(ann, before)
 
 
-if __name__ == "__main__":
-    main()
+main()

@@ -2,7 +2,6 @@
 """Compares the built server's reports on a week with a plain model, for 1,000 jobs with random patterns,
 and then for jobs with the longest week, each without assumed levels and with them. Levels are whole
 exchange rates from the limit, so the model's doses are exact, and many are equal."""
-import calendar
 import math
 import random
 import select
@@ -13,12 +12,12 @@ from datetime import date, timedelta
 from fractions import Fraction
 
 sys.dont_write_bytecode = True
-from weeks import Server, hear
+from harness import Hygienist, Server, deliver, hear, rows_of, unix_time
 
 # Days are numbered from FIRST, and minutes from its midnight. London's clocks skip from 01:00 to 02:00
 # on day 3.
 FIRST = date(2024, 3, 28)
-MIDNIGHT = calendar.timegm(FIRST.timetuple())
+MIDNIGHT = unix_time(FIRST)
 JUMP = 3 * 1440 + 60
 METERED = ["press", "weld", "paint", "office"]
 JOBS = 1000
@@ -47,19 +46,9 @@ def make_readings():
     return readings
 
 
-def deliver(readings):
-    alike = {}
-    for (area, minute), reading in readings.items():
-        alike.setdefault((area, *reading), []).append(MIDNIGHT + 60 * minute)
-    for (area, level, seconds, status), starts in alike.items():
-        hear(area, starts, seconds, f"{level} {status}")
-
-
-def assume(server, levels):
-    for area in assumed:
-        server.expect(f"ASSUME {area} none", "OK\n")
-    for area, level in levels.items():
-        server.expect(f"ASSUME {area} {level}", "OK\n")
+def assume_only(ann, levels):
+    ann.assume(*[f"{area} none" for area in assumed])
+    ann.assume(*[f"{area} {level}" for area, level in levels.items()])
     assumed.clear()
     assumed.update(levels)
 
@@ -185,91 +174,91 @@ def change(current, proposed):
     return f"change {(after.tenths - before.tenths) / 10:+}% of a full dose"
 
 
-def expect_rows(server, request, expected):
-    rows = server.rows(request)
+def expect_rows(ann, request, expected):
     if expected is None:
-        assert rows[0].startswith("ERR no_shift:"), (request, rows)
+        ann.expect_refusal(request, "no_shift")
     else:
+        rows = ann.rows(request)
         assert below_heading(rows) == expected, (request, rows, expected)
 
 
-def check_job(server, job, week, pattern):
+def check_job(ann, job, week, pattern):
     proposed, text = places({0: pattern}), pattern_text(pattern)
-    expect_rows(server, f"WEEK JOB {job} {FIRST}", tables(week) if week else None)
+    expect_rows(ann, f"WEEK JOB {job} {FIRST}", tables(week) if week else None)
     compared = None
     if week and proposed:
         compared = ["current", *tables(week), f"proposed {text}", *tables(proposed), change(week, proposed)]
-    expect_rows(server, f"WEEK WHATIF {job} {FIRST} {text}", compared)
+    expect_rows(ann, f"WEEK WHATIF {job} {FIRST} {text}", compared)
 
 
-def check_random_patterns(server):
+def check_random_patterns(ann):
     weeks, proposals = {}, {}
     for number in range(JOBS):
         job = f"job{number}"
         rotas = {day: make_pattern() for day in rng.sample(range(-20, 9), rng.randint(1, 3))}
         for day, pattern in rotas.items():
-            server.expect(f"ROTA {job} {day_text(day)} {pattern_text(pattern)}", "OK\n")
+            ann.expect(f"ROTA {job} {day_text(day)} {pattern_text(pattern)}")
         weeks[job] = places(rotas)
         if number < 300:
             proposals[job] = make_pattern()
 
     for levels in [{}, MOST_ASSUMED]:
-        assume(server, levels)
+        assume_only(ann, levels)
         for job, pattern in proposals.items():
-            check_job(server, job, weeks[job], pattern)
-        check_report(server, weeks)
+            check_job(ann, job, weeks[job], pattern)
+        check_report(ann, weeks)
 
 
-def check_report(server, weeks):
+def check_report(ann, weeks):
     expected = [(*report_row(week), job) for job, week in sorted(weeks.items()) if week]
     expected = [f"{job} {row}" for _, row, job in sorted(expected, key=lambda it: it[0])]
     assert {row.split()[1] for row in expected} == {"over", "unknown", "within"}
-    for row, wanted in zip(below_heading(server.rows(f"WEEK REPORT {FIRST}"))[1:], expected, strict=True):
+    for row, wanted in zip(below_heading(ann.rows(f"WEEK REPORT {FIRST}"))[1:], expected, strict=True):
         assert row == wanted, (row, wanted)
 
 
-def check_largest_week(server):
+def check_largest_week(ann):
     """Each job works round the clock, with as many moves as fit in a line."""
     moves = [(METERED[number % 4], 4) for number in range(329)]
     pattern = [(56, (0, moves + [("weld", 1440 - 4 * len(moves))]))]
     for number in range(JOBS):
-        for line in server.rows(f"ROTAS job{number}")[:-1]:
-            server.expect(f"DROP job{number} {line.split()[0]}", "OK\n")
+        for line in ann.rows(f"ROTAS job{number}")[:-1]:
+            ann.expect(f"DROP job{number} {line.split()[0]}")
     for number in range(BUSY_JOBS):
-        server.expect(f"ROTA job{number} {FIRST} {pattern_text(pattern)}", "OK\n")
+        ann.expect(f"ROTA job{number} {FIRST} {pattern_text(pattern)}")
     week = places({0: pattern})
     for levels in [{}, MOST_ASSUMED]:
-        assume(server, levels)
-        check_job(server, "job0", week, pattern)
-        check_long_report(server, week)
+        assume_only(ann, levels)
+        check_job(ann, "job0", week, pattern)
+        check_long_report(ann, week)
 
 
-def check_long_report(server, week):
+def check_long_report(ann, week):
     began = time.monotonic()
-    server.send(f"WEEK REPORT {FIRST}")
+    ann.send(f"WEEK REPORT {FIRST}")
     time.sleep(0.05)
-    hear("press", [MIDNIGHT - 60], 60, "90 ok")
+    hear("press", [MIDNIGHT - 60], 90)
     confirmed = time.monotonic() - began
-    assert not select.select([server.socket], [], [], 0)[0], "the reading waited for the report"
-    rows = [row.split(maxsplit=1)[1].split() for row in below_heading(server.reply().splitlines())[1:]]
+    assert not select.select([ann.socket], [], [], 0)[0], "the reading waited for the report"
+    rows = [row.split(maxsplit=1)[1] for row in below_heading(rows_of(ann.reply()))[1:]]
     finished = time.monotonic() - began
     print(f"a reading was confirmed {confirmed:.2f} s into a report that took {finished:.1f} s")
-    assert rows == [report_row(week)[1].split()] * BUSY_JOBS
+    assert rows == [report_row(week)[1]] * BUSY_JOBS
 
 
 READINGS = make_readings()
 
 
 def main():
-    server = Server(METERED)
-    server.start()
-    try:
-        server.expect("LIMIT 85 3", "OK\n")
-        deliver(READINGS)
-        check_random_patterns(server)
-        check_largest_week(server)
-    finally:
-        server.stop()
+    with Server(METERED):
+        ann = Hygienist(timeout=300)
+        ann.expect("LIMIT 85 3")
+        deliver([
+            (area, MIDNIGHT + 60 * minute, seconds, level, status)
+            for (area, minute), (level, seconds, status) in READINGS.items()
+        ])
+        check_random_patterns(ann)
+        check_largest_week(ann)
 
 
 main()
