@@ -148,8 +148,3 @@ fn is_in_order(parts: [[PartOfDoubling; 100]; 101]) -> Bool {
     every rise in 1..rate { parts[rate][rise - 1] <= parts[rate][rise] }
   }
 }
-
-pub fn Criterion.description(self, period: Period) -> Text {
-  (limit, rate) = (decibels.text(@limit), decibels.text(@exchange_rate))
-  "limit {limit} dB for {period.hours()} hours, exchange rate {rate} dB"
-}

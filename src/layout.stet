@@ -1,6 +1,7 @@
-// Lays out exposures as lines of text.
+// Lays out reports as lines of text.
 import time { Date }
 import unicode
+import zone { Zone }
 import ./decibels
 import ./dose { Criterion, Dose, full_dose, Period }
 import ./exposure { Exposure, Source, Tally, Verdict }
@@ -15,14 +16,42 @@ pub data WeekRow { figures: JobRow, worst_day: Date?, shifts: Int, days_over: In
 // Jobs that need attention come first. The sort is stable, so equals stay in order of name.
 fn JobRow.rank(self) -> (Int, (i128, Int)) { (Int(@verdict), @total.dose.largest_first()) }
 
-// The line that goes under a report's heading, if any area has an assumed level.
-pub fn assumptions(assumed: AssumedLevels) -> List<Text> {
+// ## Headings
+
+// The dates that a report covers.
+pub type Dates = day(Date) | week(first: Date, last: Date)
+
+// States all that a report's figures rest on, besides the readings and the rotas.
+pub fn heading(
+  dates: Dates,
+  criterion: Criterion,
+  clocks: Zone,
+  assumed: AssumedLevels,
+) -> List<Text> {
+  dates_and_limit = match dates {
+    :day(date) => "{date}, {criterion_text(criterion, :day)}"
+    :week(first, last) => "{first} to {last}, {criterion_text(criterion, :week)}"
+  }
+
+  zone_name = clocks.name() else panic("main loads the zone by its name")
+  ["{dates_and_limit}, times in {zone_name}"] + assumptions(assumed)
+}
+
+pub fn criterion_text(criterion: Criterion, period: Period) -> Text {
+  (limit, rate) = (decibels.text(criterion.limit), decibels.text(criterion.exchange_rate))
+  "limit {limit} dB for {period.hours()} hours, exchange rate {rate} dB"
+}
+
+// A heading's second line, if any area has an assumed level.
+fn assumptions(assumed: AssumedLevels) -> List<Text> {
   claim result.size == if assumed.is_empty() { 0 } else { 1 }
 
   if assumed.is_empty() { return [] }
   listed = assumed.map((area, level) => "{area} {decibels.text(level)} dB")
   ["assumed {listed.join(", ")}"]
 }
+
+// ## Tables
 
 // A row for each job's day.
 pub fn summary(jobs: [JobRow], criterion: Criterion) -> List<Text> {

@@ -146,16 +146,10 @@ pub fn Day.what_if(self, job: Name, proposed: Shift) -> List<Text> {
     + [layout.change(before.total, after.total, :day)]
 }
 
-fn Day.heading(self) -> List<Text> { @heading_for("{@date}", :day) }
-
-// All that a report's figures rest on, besides the readings and the rotas.
-fn Day.heading_for(self, dates: Str, period: Period) -> List<Text> {
-  zone_name = @clocks.name() else panic("main loads the zone by its name")
-  ["{dates}, {@criterion.description(period)}, times in {zone_name}"] + layout.assumptions(@assumed)
-}
+fn Day.heading(self) -> List<Text> { layout.heading(:day(@date), @criterion, @clocks, @assumed) }
 
 fn Day.section(self, title: Str, shift: Shift, assessed: Exposure) -> List<Text> {
-  ["{title} {Rota.works(shift).words()}"] + layout.breakdown(assessed, @criterion, :day)
+  ["{title} {shift.words()}"] + layout.breakdown(assessed, @criterion, :day)
 }
 
 // ## From saved readings to a verdict

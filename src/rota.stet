@@ -143,7 +143,7 @@ fn Part.words(self) -> Text {
   if @days == 1 { work } else { "{@days}x {work}" }
 }
 
-fn Shift.words(self) -> Text {
+pub fn Shift.words(self) -> Text {
   var text = time_text(@start), until: Int = @start
   for stint in @stints {
     until += stint.minutes

@@ -10,6 +10,7 @@ import server/rules
 import server/saved_state
 import ./calendar
 import ./decibels
+import ./layout
 import ./protocol { Request }
 import ./rejection { Rejection }
 import ./reports
@@ -111,7 +112,7 @@ fn respond(request: Request, clocks: Zone) -> List<Text> {
 
   match request {
     :set_criterion(criterion) => save(state => state.set_criterion(criterion))
-    :show_criterion => [database.state().chosen_criterion().description(:day)]
+    :show_criterion => [layout.criterion_text(database.state().chosen_criterion(), :day)]
     :set_rota(job, from, rota) => save(state => state.set_rota(job, from, rota))
     :drop_rota(job, from) => save(state => state.drop_rota(job, from))
     :list_jobs => database.state().jobs().map(job => "{job}")

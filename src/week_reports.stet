@@ -141,7 +141,9 @@ pub fn Week.what_if(self, job: Name, proposed: Rota) -> List<Text> {
     + [layout.change(week.add_up(before).total, week.add_up(after).total, :week)]
 }
 
-fn Week.heading(self) -> List<Text> { @first.heading_for("{@first.date} to {@last}", :week) }
+fn Week.heading(self) -> List<Text> {
+  layout.heading(:week(@first.date, @last), @first.criterion, @first.clocks, @first.assumed)
+}
 
 // ## From rotas to days
 
