@@ -19,39 +19,45 @@ import ./state { AssumedLevels, database, State }
 import ./turns
 import ./week { WorkedDay }
 
-// The shifts that begin on one date, and all that's needed to assess them.
-pub type Day {
-  date: Date,
-  clocks: Zone,
-  criterion: Criterion,
-  assumed: AssumedLevels,
-  state: Frozen<State>,
-}
+// All that a report rests on, whichever dates it covers.
+type Basis { clocks: Zone, criterion: Criterion, assumed: AssumedLevels, state: Frozen<State> }
 
-pub fn day(date: Date, clocks: Zone) -> Day {
+fn current_basis(clocks: Zone) -> Basis {
+  claim if succeeds { identical(result.clocks, clocks) }
   claim if succeeds { identical(result.assumed, result.state.assumed_levels()) }
 
   state = database.state()
-  Day { date, clocks, criterion: state.chosen_criterion(), assumed: state.assumed_levels(), state }
+  Basis { clocks, criterion: state.chosen_criterion(), assumed: state.assumed_levels(), state }
 }
 
 // The store withdraws the readings of an old state when it rewrites its files, so long work has to
 // keep getting the latest. That one has all that the old one had, since no reading is ever lost.
-fn Day.with_latest_readings(self) -> Day { Day { ..self, state: database.state() } }
+fn Basis.with_latest_readings(self) -> Basis { Basis { ..self, state: database.state() } }
+
+fn Basis.heading(self, dates: layout.Dates) -> List<Text> {
+  layout.heading(dates, @criterion, @clocks, @assumed)
+}
 
 // Whether a report's first line ends with the name of those clocks.
 pub spec fn names_zone(report: [Text], clocks: Zone) -> Bool {
   not report.is_empty() and clocks.name() is some(name) and report[0].ends_with(name)
 }
 
+// The shifts that begin on one date.
+pub type Day { basis: Basis, date: Date }
+
+pub fn day(date: Date, clocks: Zone) -> Day { Day { basis: current_basis(clocks), date } }
+
+fn Day.with_latest_readings(self) -> Day { Day { ..self, basis: @basis.with_latest_readings() } }
+
 // Every job that has a shift.
 pub fn Day.summary(self) -> List<Text> {
-  claim if succeeds { names_zone(result, @clocks) }
+  claim if succeeds { names_zone(result, @basis.clocks) }
 
   // A report that's cut short is refused, since it could pass for a whole one.
   claim before layout.summary(listed, _) {
     listed.map(row => row.job)
-      == @state.jobs().filter(job => @state.shift_on(job, @date) is not none)
+      == @basis.state.jobs().filter(job => @basis.state.shift_on(job, @date) is not none)
   }
 
   // Each row is laid out just as it was assessed.
@@ -64,52 +70,53 @@ pub fn Day.summary(self) -> List<Text> {
   // Only the readings may be newer than the report.
   claim before Day.row(latest, job, shift) {
     latest.date == @date
-      and latest.criterion == @criterion
-      and identical(latest.assumed, @assumed)
-      and identical(latest.clocks, @clocks)
-      and @state.shift_on(job, @date) == shift
+      and latest.basis.criterion == @basis.criterion
+      and identical(latest.basis.assumed, @basis.assumed)
+      and identical(latest.basis.clocks, @basis.clocks)
+      and @basis.state.shift_on(job, @date) == shift
   }
 
   var rows = List<JobRow>()
-  jobs = @state.jobs()
+  jobs = @basis.state.jobs()
   for at, job in jobs {
     invariant rows.map(row => row.job)
-      == jobs[..at].filter(each => @state.shift_on(each, @date) is not none)
+      == jobs[..at].filter(each => @basis.state.shift_on(each, @date) is not none)
 
     // Readings go on being saved during a long report.
     turns.wait_for_next_row()
-    shift = @state.shift_on(job, @date) else continue
+    shift = @basis.state.shift_on(job, @date) else continue
     rows.push(@with_latest_readings().row(job, shift))
   }
 
-  @heading() + layout.summary(rows, @criterion)
+  @basis.heading(:day(@date)) + layout.summary(rows, @basis.criterion)
 }
 
 // A job's line in the day's report has the verdict, dose and main source of the saved readings.
 fn Day.row(self, job: Name, shift: Shift) -> JobRow {
   claim if succeeds { result.job == job }
-  claim if succeeds and calendar.stays(shift, @date, @clocks) returns stays {
+  claim if succeeds and calendar.stays(shift, @date, @basis.clocks) returns stays {
     result.total.dose.units()
-        == exposure.dose_of(saved_minutes(@state, @assumed, stays), @criterion)
+        == exposure.dose_of(saved_minutes(@basis.state, @basis.assumed, stays), @basis.criterion)
       and (result.verdict is :over) == (result.total.dose.units() > full_dose.units())
-      and (result.verdict is not :within or is_all_heard(@state, stays))
+      and (result.verdict is not :within or is_all_heard(@basis.state, stays))
       and exposure.is_main_source(
         result.main_source,
-        saved_minutes(@state, @assumed, stays),
-        @criterion,
+        saved_minutes(@basis.state, @basis.assumed, stays),
+        @basis.criterion,
       )
   }
 
   // Its verdict and its counts of minutes are those of the assessment.
   claim if succeeds {
-    any Day.assess(_, assessed_shift) returned assessed {
-      assessed_shift == shift
+    any Basis.assess(_, date, assessed_shift) returned assessed {
+      date == @date
+        and assessed_shift == shift
         and result.verdict == assessed.verdict
         and result.total == assessed.total
     }
   }
 
-  assessed = @assess(shift)
+  assessed = @basis.assess(@date, shift)
   JobRow {
     job,
     verdict: assessed.verdict,
@@ -120,12 +127,11 @@ fn Day.row(self, job: Name, shift: Shift) -> JobRow {
 
 pub fn Day.job_report(self, job: Name) -> List<Text> {
   claim before Day.section(_, _, shown, figures) {
-    @state.shift_on(job, @date) == shown
-      and any Day.assess(_, shift) returned assessed { shift == shown and assessed == figures }
+    @basis.state.shift_on(job, @date) == shown and @basis.has_assessed(@date, shown, figures)
   }
 
-  shift = @state.shift_on(job, @date) else fail Rejection.no_shift
-  @heading() + @section("rota", shift, @assess(shift))
+  shift = @basis.state.shift_on(job, @date) else fail Rejection.no_shift
+  @basis.heading(:day(@date)) + @section("rota", shift, @basis.assess(@date, shift))
 }
 
 // Compares a job's shift with a proposed one, on the same readings.
@@ -133,23 +139,19 @@ pub fn Day.what_if(self, job: Name, proposed: Shift) -> List<Text> {
   claim saved_state.Database.change never called
 
   // Each shift is shown with its own assessment, and not the other's.
-  claim before Day.section(_, _, shown, figures) {
-    any Day.assess(_, shift) returned assessed { shift == shown and assessed == figures }
-  }
+  claim before Day.section(_, _, shown, figures) { @basis.has_assessed(@date, shown, figures) }
 
-  current = @state.shift_on(job, @date) else fail Rejection.no_shift
-  before = @assess(current)
-  after = @assess(proposed)
-  @heading()
+  current = @basis.state.shift_on(job, @date) else fail Rejection.no_shift
+  before = @basis.assess(@date, current)
+  after = @basis.assess(@date, proposed)
+  @basis.heading(:day(@date))
     + @section("rota", current, before)
     + @section("proposed", proposed, after)
     + [layout.change(before.total, after.total, :day)]
 }
 
-fn Day.heading(self) -> List<Text> { layout.heading(:day(@date), @criterion, @clocks, @assumed) }
-
 fn Day.section(self, title: Str, shift: Shift, assessed: Exposure) -> List<Text> {
-  ["{title} {shift.words()}"] + layout.breakdown(assessed, @criterion, :day)
+  ["{title} {shift.words()}"] + layout.breakdown(assessed, @basis.criterion, :day)
 }
 
 // ## From saved readings to a verdict
@@ -175,7 +177,7 @@ spec fn is_all_heard(state: State, stays: [Stay]) -> Bool {
 }
 
 // Whether a tally counts each saved minute of the stays once, and so misses no gap or overload.
-spec fn Day.is_counted(self, total: Tally, stays: [Stay]) -> Bool {
+spec fn Basis.is_counted(self, total: Tally, stays: [Stay]) -> Bool {
   minutes = saved_minutes(@state, @assumed, stays)
   total.dose.units() == exposure.dose_of(minutes, @criterion)
     and total.measured == minutes.count(minute => exposure.is_fully_heard(minute.heard))
@@ -184,9 +186,19 @@ spec fn Day.is_counted(self, total: Tally, stays: [Stay]) -> Bool {
     and (total.unmeasured > 0 or total.overloaded > 0 or is_all_heard(@state, stays))
 }
 
-fn Day.assess(self, shift: Shift) -> Exposure {
+// Whether `assess` was called for that shift on this basis, and gave those figures.
+spec fn Basis.has_assessed(self, date: Date, shift: Shift, figures: Exposure) -> Bool {
+  any Basis.assess(basis, assessed_date, assessed_shift) returned assessed {
+    identical(basis, self)
+      and assessed_date == date
+      and assessed_shift == shift
+      and assessed == figures
+  }
+}
+
+fn Basis.assess(self, date: Date, shift: Shift) -> Exposure {
   // It assesses just what's saved, so all that's claimed of `exposure.assess` holds of that.
-  claim if succeeds and calendar.stays(shift, @date, @clocks) returns stays {
+  claim if succeeds and calendar.stays(shift, date, @clocks) returns stays {
     any exposure.assess(minutes, criterion) returned assessed {
       minutes == saved_minutes(@state, @assumed, stays)
         and criterion == @criterion
@@ -194,7 +206,7 @@ fn Day.assess(self, shift: Shift) -> Exposure {
     }
   }
 
-  claim if succeeds and calendar.stays(shift, @date, @clocks) returns stays {
+  claim if succeeds and calendar.stays(shift, date, @clocks) returns stays {
     result.total.dose.units()
         == exposure.dose_of(saved_minutes(@state, @assumed, stays), @criterion)
       and (result.verdict is :over) == (result.total.dose.units() > full_dose.units())
@@ -208,15 +220,15 @@ fn Day.assess(self, shift: Shift) -> Exposure {
   // A week adds up these figures.
   claim if succeeds { result.is_sound() }
   claim if succeeds {
-    calendar.stays(shift, @date, @clocks) returns stays and @is_counted(result.total, stays)
+    calendar.stays(shift, date, @clocks) returns stays and @is_counted(result.total, stays)
   }
 
   // Nobody is told that they're safe on the strength of another area's or minute's readings.
-  claim if succeeds and calendar.stays(shift, @date, @clocks) returns stays {
+  claim if succeeds and calendar.stays(shift, date, @clocks) returns stays {
     if result.verdict is :within { is_all_heard(@state, stays) }
   }
 
-  stays = calendar.stays(shift, @date, @clocks)
+  stays = calendar.stays(shift, date, @clocks)
   minutes = store.read_state(copy @state, state => shift_minutes(state, @assumed, stays)) catch e {
     if tasks.is_canceled() { fail Rejection.stopping }
     fail e

@@ -2,29 +2,33 @@
 part of reports
 
 // The shifts that begin on the seven days from `first` to `last`.
-pub type Week { first: Day, last: Date }
+pub type Week { basis: Basis, first: Date, last: Date }
 
 // A shift that's worked or proposed, and the date on which it begins.
 data DatedShift { date: Date, shift: Shift }
 
 pub fn week_from(date: Date, clocks: Zone) -> Week {
   claim if succeeds {
-    result.first.date == date and result.last.day_number() == date.day_number() + 6
+    result.first == date and result.last.day_number() == date.day_number() + 6
   }
 
-  Week { first: day(date, clocks), last: date.plus_days(6) else fail Rejection.far_week }
+  Week {
+    basis: current_basis(clocks),
+    first: date,
+    last: date.plus_days(6) else fail Rejection.far_week,
+  }
 }
 
-fn Week.with_latest_readings(self) -> Week { Week { ..self, first: @first.with_latest_readings() } }
+fn Week.with_latest_readings(self) -> Week { Week { ..self, basis: @basis.with_latest_readings() } }
 
 // Every job that has a shift in the week.
 pub fn Week.summary(self) -> List<Text> {
-  claim if succeeds { names_zone(result, @first.clocks) }
+  claim if succeeds { names_zone(result, @basis.clocks) }
 
   // A report that's cut short is refused, since it could pass for a whole one.
   claim before layout.week_summary(listed, _) {
     listed.map(row => row.figures.job)
-      == @first.state.jobs().filter(job => not @shifts_of(job).is_empty())
+      == @basis.state.jobs().filter(job => not @shifts_of(job).is_empty())
   }
 
   // Each row is laid out just as it was assessed.
@@ -36,14 +40,14 @@ pub fn Week.summary(self) -> List<Text> {
 
   // Only the readings may be newer than the report.
   claim before Week.row(latest, job, shifts) {
-    latest.first.criterion == @first.criterion
-      and identical(latest.first.assumed, @first.assumed)
-      and identical(latest.first.clocks, @first.clocks)
+    latest.basis.criterion == @basis.criterion
+      and identical(latest.basis.assumed, @basis.assumed)
+      and identical(latest.basis.clocks, @basis.clocks)
       and shifts == @shifts_of(job)
   }
 
   var rows = List<WeekRow>()
-  jobs = @first.state.jobs()
+  jobs = @basis.state.jobs()
   for at, job in jobs {
     invariant rows.map(row => row.figures.job)
       == jobs[..at].filter(each => not @shifts_of(each).is_empty())
@@ -55,7 +59,7 @@ pub fn Week.summary(self) -> List<Text> {
     rows.push(@with_latest_readings().row(job, shifts))
   }
 
-  @heading() + layout.week_summary(rows, @first.criterion)
+  @basis.heading(:week(@first, @last)) + layout.week_summary(rows, @basis.criterion)
 }
 
 fn Week.row(self, job: Name, shifts: [DatedShift]) -> WeekRow {
@@ -76,17 +80,17 @@ fn Week.row(self, job: Name, shifts: [DatedShift]) -> WeekRow {
   // Nobody is told that their week was safe unless every second of every shift was heard.
   claim if succeeds and result.figures.verdict is :within {
     every dated in shifts {
-      calendar.stays(dated.shift, dated.date, @first.clocks) returns stays
-        and is_all_heard(@first.state, stays)
-        and not saved_minutes(@first.state, @first.assumed, stays).is_empty()
+      calendar.stays(dated.shift, dated.date, @basis.clocks) returns stays
+        and is_all_heard(@basis.state, stays)
+        and not saved_minutes(@basis.state, @basis.assumed, stays).is_empty()
     }
   }
 
   // A quiet week never hides a loud day.
   claim if succeeds {
     result.days_over == shifts.count(dated => {
-      calendar.stays(dated.shift, dated.date, @first.clocks) returns stays
-        and exposure.dose_of(saved_minutes(@first.state, @first.assumed, stays), @first.criterion)
+      calendar.stays(dated.shift, dated.date, @basis.clocks) returns stays
+        and exposure.dose_of(saved_minutes(@basis.state, @basis.assumed, stays), @basis.criterion)
           > full_dose.units()
     })
   }
@@ -113,7 +117,7 @@ pub fn Week.job_report(self, job: Name) -> List<Text> {
 
   shifts = @shifts_of(job)
   if shifts.is_empty() { fail Rejection.no_shift_in_week }
-  @heading() + layout.week_breakdown(@assess(shifts), @first.criterion)
+  @basis.heading(:week(@first, @last)) + layout.week_breakdown(@assess(shifts), @basis.criterion)
 }
 
 // Compares a job's week with a pattern that begins on the week's first day, on the same readings.
@@ -133,22 +137,18 @@ pub fn Week.what_if(self, job: Name, proposed: Rota) -> List<Text> {
   if current_shifts.is_empty() or proposed_shifts.is_empty() { fail Rejection.no_shift_in_week }
   before = @assess(current_shifts)
   after = @assess(proposed_shifts)
-  @heading()
+  @basis.heading(:week(@first, @last))
     + ["current"]
-    + layout.week_breakdown(before, @first.criterion)
+    + layout.week_breakdown(before, @basis.criterion)
     + ["proposed {proposed.words()}"]
-    + layout.week_breakdown(after, @first.criterion)
+    + layout.week_breakdown(after, @basis.criterion)
     + [layout.change(week.add_up(before).total, week.add_up(after).total, :week)]
-}
-
-fn Week.heading(self) -> List<Text> {
-  layout.heading(:week(@first.date, @last), @first.criterion, @first.clocks, @first.assumed)
 }
 
 // ## From rotas to days
 
 spec fn Week.has(self, date: Date) -> Bool {
-  @first.date.day_number() <= date.day_number() <= @last.day_number()
+  @first.day_number() <= date.day_number() <= @last.day_number()
 }
 
 // Whether each shift begins on a later date than those before it.
@@ -161,42 +161,38 @@ spec fn is_in_order(shifts: [DatedShift]) -> Bool {
 fn Week.shifts_of(self, job: Name) -> List<DatedShift> {
   // These are the shifts that JOB would show on the week's days, each once.
   claim every dated in result {
-    @has(dated.date) and @first.state.shift_on(job, dated.date) == dated.shift
+    @has(dated.date) and @basis.state.shift_on(job, dated.date) == dated.shift
   }
 
   claim every date: Date {
-    if @has(date) and @first.state.shift_on(job, date) is not none {
+    if @has(date) and @basis.state.shift_on(job, date) is not none {
       any dated in result { dated.date == date }
     }
   }
 
   claim is_in_order(result)
 
-  @first.date.through(@last).filter_map(date => {
-    DatedShift { date, shift: try @first.state.shift_on(job, date) }
+  @first.through(@last).filter_map(date => {
+    DatedShift { date, shift: try @basis.state.shift_on(job, date) }
   })
 }
 
 fn Week.shifts_under(self, proposed: Rota) -> List<DatedShift> {
   claim every dated in result {
     @has(dated.date)
-      and proposed.shift_after(dated.date.day_number() - @first.date.day_number()) == dated.shift
+      and proposed.shift_after(dated.date.day_number() - @first.day_number()) == dated.shift
   }
 
   claim every date: Date {
-    if @has(date)
-        and proposed.shift_after(date.day_number() - @first.date.day_number()) is not none {
+    if @has(date) and proposed.shift_after(date.day_number() - @first.day_number()) is not none {
       any dated in result { dated.date == date }
     }
   }
 
   claim is_in_order(result)
 
-  @first.date.through(@last).filter_map(date => {
-    DatedShift {
-      date,
-      shift: try proposed.shift_after(date.day_number() - @first.date.day_number()),
-    }
+  @first.through(@last).filter_map(date => {
+    DatedShift { date, shift: try proposed.shift_after(date.day_number() - @first.day_number()) }
   })
 }
 
@@ -206,17 +202,13 @@ spec fn Week.matches_readings(self, dated: DatedShift, worked: WorkedDay) -> Boo
   opaque
 
   worked.date == dated.date
-    and calendar.stays(dated.shift, dated.date, @first.clocks) returns stays
-    and @first.is_counted(worked.assessed.total, stays)
+    and calendar.stays(dated.shift, dated.date, @basis.clocks) returns stays
+    and @basis.is_counted(worked.assessed.total, stays)
 }
 
 // Whether a day has the assessment that JOB would show, areas and all.
 spec fn Week.matches_day(self, dated: DatedShift, worked: WorkedDay) -> Bool {
-  any Day.assess(that_day, shift) returned assessed {
-    identical(that_day, Day { ..@first, date: dated.date })
-      and shift == dated.shift
-      and assessed == worked.assessed
-  }
+  @basis.has_assessed(dated.date, dated.shift, worked.assessed)
 }
 
 fn Week.assess(self, shifts: [DatedShift]) -> List<WorkedDay> {
@@ -243,5 +235,5 @@ fn Week.assess_day(self, dated: DatedShift) -> WorkedDay {
   claim if succeeds { @matches_readings(dated, result) }
   claim if succeeds { @matches_day(dated, result) }
 
-  WorkedDay(dated.date, Day { ..@first, date: dated.date }.assess(dated.shift))
+  WorkedDay(dated.date, @basis.assess(dated.date, dated.shift))
 }
