@@ -49,28 +49,19 @@ pub fn Day.summary(self) -> List<Text> {
   @basis.heading(:day(@date)) + layout.summary(rows, @basis.criterion)
 }
 
-// A job's line in the day's report has the verdict, dose and main source of the saved readings.
 fn Day.row(self, job: Name, shift: Shift) -> JobRow {
   claim if succeeds { result.job == job }
-  claim if succeeds and calendar.stays(shift, @date, @basis.clocks) returns stays {
-    result.total.dose.units()
-        == exposure.dose_of(saved_minutes(@basis.state, @basis.assumed, stays), @basis.criterion)
-      and (result.verdict is :over) == (result.total.dose.units() > full_dose.units())
-      and (result.verdict is not :within or is_all_heard(@basis.state, stays))
-      and exposure.is_main_source(
-        result.main_source,
-        saved_minutes(@basis.state, @basis.assumed, stays),
-        @basis.criterion,
-      )
-  }
 
-  // Its verdict and its counts of minutes are those of the assessment.
+  // Its figures are those of the shift's assessment, and so those of the saved readings.
   claim if succeeds {
-    any Basis.assess(_, date, assessed_shift) returned assessed {
-      date == @date
+    any Basis.assess(basis, date, assessed_shift) returned assessed {
+      identical(basis, @basis)
+        and date == @date
         and assessed_shift == shift
+        and @basis.matches_readings(@date, shift, assessed)
         and result.verdict == assessed.verdict
         and result.total == assessed.total
+        and result.main_source == assessed.main_source()
     }
   }
 

@@ -78,8 +78,10 @@ pub spec fn is_main_source(named: Source?, shift: [ShiftMinute], criterion: Crit
     }
 }
 
-// What a week relies on in a day's exposure.
-pub spec fn Exposure.is_sound(self) -> Bool {
+// Whether the figures agree with each other as one shift's do, which a week relies on as it adds
+// them up. No count is negative, the shift is skipped just if it has no minutes, it's over just if
+// its dose is above a day's allowance, and its areas add up to that dose.
+pub spec fn Exposure.is_consistent_for_a_shift(self) -> Bool {
   @total.measured >= 0
     and @total.unmeasured >= 0
     and @total.overloaded >= 0
@@ -109,14 +111,12 @@ pub fn assess(shift: [ShiftMinute], criterion: Criterion) -> Exposure {
   claim result.total.overloaded == shift.count(minute => minute.heard.overloaded)
   claim result.total.dose.units() == dose_of(shift, criterion)
 
-  // The areas account for the whole dose, each has its own part, and the first has the largest.
+  // The areas account for the whole dose, and each has its own part.
   claim result.sources.sum(source => source.tally.dose.units()) == result.total.dose.units()
-  claim every source in result.sources {
-    is_tally_of(source.area, source.tally, shift, criterion)
-      and source.tally.dose.units() <= result.sources[0].tally.dose.units()
-  }
+  claim every source in result.sources { is_tally_of(source.area, source.tally, shift, criterion) }
 
-  // Each area of the shift is listed once, even if nothing was heard there, and no other is.
+  // Each area of the shift is listed once, even if nothing was heard there, and no other is. They
+  // go from the largest dose to the smallest.
   claim every minute in shift {
     any source in result.sources { source.area == minute.area }
   }
@@ -129,7 +129,7 @@ pub fn assess(shift: [ShiftMinute], criterion: Criterion) -> Exposure {
   }
 
   claim is_main_source(result.main_source(), shift, criterion)
-  claim is_permutation(result.as_visited, result.sources) and result.is_sound()
+  claim is_permutation(result.as_visited, result.sources) and result.is_consistent_for_a_shift()
 
   var total = Tally { skipped_shifts: if shift.is_empty() { 1 } else { 0 } }
   var by_area = Map<Name, Tally>()

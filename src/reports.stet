@@ -65,14 +65,29 @@ spec fn is_all_heard(state: State, stays: [Stay]) -> Bool {
   }
 }
 
-// Whether a tally counts each saved minute of the stays once, and so misses no gap or overload.
-spec fn Basis.is_counted(self, total: Tally, stays: [Stay]) -> Bool {
-  minutes = saved_minutes(@state, @assumed, stays)
-  total.dose.units() == exposure.dose_of(minutes, @criterion)
+spec fn Basis.minutes_of(self, stays: [Stay]) -> [ShiftMinute] {
+  saved_minutes(@state, @assumed, stays)
+}
+
+// Whether the figures are those of what's saved and assumed for that shift. They count each minute
+// once, and so miss no gap or overload.
+spec fn Basis.matches_readings(self, date: Date, shift: Shift, figures: Exposure) -> Bool {
+  calendar.stays(shift, date, @clocks) returns stays
+    and is_tally_of(figures.total, @minutes_of(stays), @criterion)
+    and (figures.verdict is :over) == (figures.total.dose.units() > full_dose.units())
+    and (not passes_for_all_heard(figures) or is_all_heard(@state, stays))
+}
+
+spec fn is_tally_of(total: Tally, minutes: [ShiftMinute], criterion: Criterion) -> Bool {
+  total.dose.units() == exposure.dose_of(minutes, criterion)
     and total.measured == minutes.count(minute => exposure.is_fully_heard(minute.heard))
     and total.measured + total.unmeasured == minutes.size
     and total.overloaded == minutes.count(minute => minute.heard.overloaded)
-    and (total.unmeasured > 0 or total.overloaded > 0 or is_all_heard(@state, stays))
+}
+
+// Whether a reader would take it from the verdict or the counts that no reading is missing.
+spec fn passes_for_all_heard(figures: Exposure) -> Bool {
+  figures.verdict is :within or (figures.total.unmeasured == 0 and figures.total.overloaded == 0)
 }
 
 // Whether `assess` was called for that shift on this basis, and gave those figures.
@@ -89,32 +104,17 @@ fn Basis.assess(self, date: Date, shift: Shift) -> Exposure {
   // It assesses just what's saved, so all that's claimed of `exposure.assess` holds of that.
   claim if succeeds and calendar.stays(shift, date, @clocks) returns stays {
     any exposure.assess(minutes, criterion) returned assessed {
-      minutes == saved_minutes(@state, @assumed, stays)
-        and criterion == @criterion
-        and assessed == result
+      minutes == @minutes_of(stays) and criterion == @criterion and assessed == result
     }
   }
 
-  claim if succeeds and calendar.stays(shift, date, @clocks) returns stays {
-    result.total.dose.units()
-        == exposure.dose_of(saved_minutes(@state, @assumed, stays), @criterion)
-      and (result.verdict is :over) == (result.total.dose.units() > full_dose.units())
-      and exposure.is_main_source(
-        result.main_source(),
-        saved_minutes(@state, @assumed, stays),
-        @criterion,
-      )
-  }
-
-  // A week adds up these figures.
-  claim if succeeds { result.is_sound() }
-  claim if succeeds {
-    calendar.stays(shift, date, @clocks) returns stays and @is_counted(result.total, stays)
-  }
-
   // Nobody is told that they're safe on the strength of another area's or minute's readings.
+  claim if succeeds {
+    @matches_readings(date, shift, result) and result.is_consistent_for_a_shift()
+  }
+
   claim if succeeds and calendar.stays(shift, date, @clocks) returns stays {
-    if result.verdict is :within { is_all_heard(@state, stays) }
+    exposure.is_main_source(result.main_source(), @minutes_of(stays), @criterion)
   }
 
   stays = calendar.stays(shift, date, @clocks)
@@ -123,7 +123,7 @@ fn Basis.assess(self, date: Date, shift: Shift) -> Exposure {
     fail e
   }
 
-  prove minutes == saved_minutes(@state, @assumed, stays)
+  prove minutes == @minutes_of(stays)
   assessed = exposure.assess(minutes, @criterion)
   prove assessed.total.unmeasured > 0
     or every minute in minutes { exposure.is_fully_heard(minute.heard) }

@@ -6,10 +6,10 @@ import ./names { Name }
 
 // A day on which a shift begins, and that shift's assessment.
 pub type WorkedDay { pub readonly date: Date, pub readonly assessed: Exposure }
-  claim @assessed.is_sound()
+  claim @assessed.is_consistent_for_a_shift()
 
 pub fn WorkedDay.new(date: Date, take assessed: Exposure) -> WorkedDay {
-  proved require assessed.is_sound()
+  proved require assessed.is_consistent_for_a_shift()
 
   WorkedDay { date, assessed }
 }

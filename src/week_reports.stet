@@ -82,7 +82,7 @@ fn Week.row(self, job: Name, shifts: [DatedShift]) -> WeekRow {
     every dated in shifts {
       calendar.stays(dated.shift, dated.date, @basis.clocks) returns stays
         and is_all_heard(@basis.state, stays)
-        and not saved_minutes(@basis.state, @basis.assumed, stays).is_empty()
+        and not @basis.minutes_of(stays).is_empty()
     }
   }
 
@@ -90,8 +90,7 @@ fn Week.row(self, job: Name, shifts: [DatedShift]) -> WeekRow {
   claim if succeeds {
     result.days_over == shifts.count(dated => {
       calendar.stays(dated.shift, dated.date, @basis.clocks) returns stays
-        and exposure.dose_of(saved_minutes(@basis.state, @basis.assumed, stays), @basis.criterion)
-          > full_dose.units()
+        and exposure.dose_of(@basis.minutes_of(stays), @basis.criterion) > full_dose.units()
     })
   }
 
@@ -196,14 +195,9 @@ fn Week.shifts_under(self, proposed: Rota) -> List<DatedShift> {
   })
 }
 
-// Whether a day has the date of a shift, and the dose and the counts of that shift's saved
-// readings.
+// Whether a day has the date of a shift, and the figures of that shift's saved readings.
 spec fn Week.matches_readings(self, dated: DatedShift, worked: WorkedDay) -> Bool {
-  opaque
-
-  worked.date == dated.date
-    and calendar.stays(dated.shift, dated.date, @basis.clocks) returns stays
-    and @basis.is_counted(worked.assessed.total, stays)
+  worked.date == dated.date and @basis.matches_readings(dated.date, dated.shift, worked.assessed)
 }
 
 // Whether a day has the assessment that JOB would show, areas and all.
