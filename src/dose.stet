@@ -27,9 +27,12 @@ type Fraction = Int where 0 <= it < units_per_billionth
 
 // Billionths of a second at the limit, and the units that are left over. An i128 can't hold both
 // the quietest second and the loudest week.
-pub data Dose { billionths: i128 = 0, fraction: Fraction = 0 } where billionths >= 0
+pub type Dose { billionths: i128 = 0, fraction: Fraction = 0 } where billionths >= 0
 
+pub Dose is Equal
 pub Dose is Ordered
+
+pub const no_dose = Dose {}
 
 pub spec fn Dose.units(self) -> Int { @billionths * units_per_billionth + @fraction }
 
@@ -54,11 +57,18 @@ pub fn Dose.times(self, count: Size) -> Dose {
   Dose { ..carried, billionths: @billionths * count + carried.billionths }
 }
 
-pub fn Dose.is_zero(self) -> Bool { self == Dose {} }
+pub fn Dose.is_zero(self) -> Bool { self == no_dose }
 
-// A key for sorting.
-pub fn Dose.largest_first(self) -> (i128, Int) { (-@billionths, -@fraction) }
+// A key for sorting doses.
+pub type LargestFirst { billionths: i128, fraction: Int }
 
+pub LargestFirst is Ordered
+
+pub fn Dose.largest_first(self) -> LargestFirst {
+  LargestFirst { billionths: -@billionths, fraction: -@fraction }
+}
+
+// This is for the ratio of two doses.
 pub fn Dose.to_float(self) -> F64 { F64(@billionths) + F64(@fraction) / F64(units_per_billionth) }
 
 const second_at_limit = 1_000_000_000
@@ -76,14 +86,36 @@ pub fn Period.hours(self) -> Int { 8 * @working_days }
 // The dose that's 100%.
 pub fn Period.allowance(self) -> Dose { full_dose.times(@working_days) }
 
+// The dose in thousandths of the period's allowance. It's rounded up, so a job that's over the
+// limit never shows as 100.0%.
+pub fn Dose.per_mille(self, period: Period) -> i128 {
+  spec whole = if period is :week { 5 * full_dose.units() } else { full_dose.units() }
+
+  claim (result > 1_000) == (@units() > whole)
+  claim (result - 1) * whole < @units() * 1_000 <= result * whole
+
+  // A thousandth is a whole number of billionths, so rounding up to the next billionth can't pass
+  // the next thousandth. The two roundings then give just what one would.
+  billionths = @billionths + if @fraction > 0 { 1 } else { 0 }
+  thousandth = period.allowance().billionths / 1_000
+  (billionths + thousandth - 1) / thousandth
+}
+
+// Doublings are counted from here, since no level is lower and a negative number is slow to divide.
+fn Criterion.floor(self) -> Int { @limit - most_halvings * @exchange_rate }
+
+// The loudest second is 70 doublings above the lowest limit, and a part of a doubling is under
+// 2 ^ 31 billionths. So an i128 has room for two years of such seconds.
+const most_doublings = 70
+const most_billionths_per_second: i128 = 1 << (most_doublings + 31)
+
 // What one second at a level adds to a dose. It may be up to one part in a billion too large.
 pub fn Criterion.dose_per_second(self, level: Level) -> Dose {
   claim never panics
-  claim result.units() > 0 and result.billionths <= 1 << 101
+  claim result.units() > 0 and result.billionths <= most_billionths_per_second
   claim if level == @limit { result.units() * 8 * 60 * 60 == full_dose.units() }
 
-  // Doublings are counted from below the quietest level, since a negative number is slow to divide.
-  above_floor = level - (@limit - most_halvings * @exchange_rate)
+  above_floor = level - @floor()
   (doublings, rise) = (above_floor / @exchange_rate, above_floor % @exchange_rate)
   base = if rise == 0 { second_at_limit } else { parts_of_doubling[@exchange_rate][rise] }
   if doublings < most_halvings { return Dose.of_units(i128(base) << doublings) }
@@ -131,14 +163,21 @@ proof fn a_tenth_louder_never_adds_less(criterion: Criterion, level: Level) {
   claim criterion.dose_per_second(level) <= criterion.dose_per_second(level + 1)
 
   rate = criterion.exchange_rate
-  doublings = (level - criterion.limit).floor_div(rate)
-  rise = (level - criterion.limit).floor_mod(rate)
+  above_floor = level - criterion.floor()
+  (doublings, rise) = (above_floor / rate, above_floor % rate)
   if rise + 1 < rate {
-    prove are_parts_in_order
-    prove parts_of_doubling[rate][rise] <= parts_of_doubling[rate][rise + 1]
+    prove (above_floor + 1) / rate == doublings and (above_floor + 1) % rate == rise + 1
+    next_part_is_no_smaller(rate, rise)
   } else {
-    prove (level + 1 - criterion.limit).floor_div(rate) == doublings + 1
+    prove (above_floor + 1) / rate == doublings + 1
   }
+}
+
+proof fn next_part_is_no_smaller(rate: ExchangeRate, rise: Int) {
+  require 0 <= rise < rate - 1
+  claim parts_of_doubling[rate][rise] <= parts_of_doubling[rate][rise + 1]
+
+  prove are_parts_in_order
 }
 
 const are_parts_in_order: Bool = is_in_order(parts_of_doubling)

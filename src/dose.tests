@@ -3,6 +3,15 @@ import big { Integer }
 const niosh = Criterion { limit: 850, exchange_rate: 30 }
 const osha = Criterion { limit: 900, exchange_rate: 50 }
 
+// Other modules' tests need these, and can't see a dose's parts.
+pub const smallest_dose = Dose { fraction: 1 }
+
+pub fn doubled(dose: Dose, doublings: Size) -> Dose {
+  require dose.fraction == 0
+
+  Dose { billionths: dose.billionths << doublings }
+}
+
 fn dose_of(criterion: Criterion, level: Level, minutes: Int) -> Dose {
   criterion.dose_per_second(level).times(60 * minutes)
 }

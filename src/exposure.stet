@@ -1,6 +1,6 @@
 // Adds up the minutes of a shift, and decides whether the job is within the limit.
 import ./decibels { Level }
-import ./dose { Criterion, Dose, full_dose, Period }
+import ./dose { Criterion, Dose, full_dose, no_dose, Period }
 import ./minutes { Minute }
 import ./names { Name }
 
@@ -12,7 +12,7 @@ pub data ShiftMinute { area: Name, heard: Minute, assumed: Level? = none }
 // in an unmeasured minute, so with any that are unmeasured or overloaded, the real dose is at least
 // this, unless an area was quieter than assumed.
 pub data Tally {
-  dose: Dose = Dose {},
+  dose: Dose = no_dose,
   measured: Int = 0,
   unmeasured: Int = 0,
   overloaded: Int = 0,
@@ -176,7 +176,7 @@ fn tally_minute(minute: ShiftMinute, criterion: Criterion) -> Tally {
   claim result.unmeasured == 1 - result.measured
   claim result.overloaded == if minute.heard.overloaded { 1 } else { 0 }
 
-  var dose = Dose {}
+  var dose = no_dose
   for at, heard in minute.heard.levels {
     invariant dose.units() == minute.heard.levels[..at].sum(each => dose_at(each, criterion))
 

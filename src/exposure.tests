@@ -1,3 +1,5 @@
+import ./dose { doubled }
+
 const niosh = Criterion { limit: 850, exchange_rate: 30 }
 const osha = Criterion { limit: 900, exchange_rate: 50 }
 
@@ -78,5 +80,5 @@ test "an assumed level can put a job over the limit, but never within it" {
 
 test "the longest shift at the loudest level fits in a dose" {
   exposure = assess(stay("press", 48 * 60, 2_000), Criterion { limit: 600, exchange_rate: 20 })
-  expect exposure.total.dose == Dose { billionths: (6 * full_dose.billionths) << 70 }
+  expect exposure.total.dose == doubled(full_dose.times(6), 70)
 }

@@ -3,7 +3,7 @@ import time { Date }
 import unicode
 import zone { Zone }
 import ./decibels
-import ./dose { Criterion, Dose, full_dose, Period }
+import ./dose { Criterion, Dose, LargestFirst, Period }
 import ./exposure { Exposure, Source, Tally, Verdict }
 import ./names { Name }
 import ./state { AssumedLevels }
@@ -14,7 +14,7 @@ pub data JobRow { job: Name, verdict: Verdict, total: Tally, main_source: Source
 pub data WeekRow { figures: JobRow, worst_day: Date?, shifts: Int, days_over: Int }
 
 // Jobs that need attention come first. The sort is stable, so equals stay in order of name.
-fn JobRow.rank(self) -> (Int, (i128, Int)) { (Int(@verdict), @total.dose.largest_first()) }
+fn JobRow.rank(self) -> (Int, LargestFirst) { (Int(@verdict), @total.dose.largest_first()) }
 
 // ## Headings
 
@@ -115,7 +115,7 @@ pub fn change(before: Tally, after: Tally, period: Period) -> Text {
     return "change unknown, since some minutes are unmeasured or overloaded"
   }
 
-  difference = per_mille(after.dose, period) - per_mille(before.dose, period)
+  difference = after.dose.per_mille(period) - before.dose.per_mille(period)
   "change {if difference < 0 { "-" } else { "+" }}{percent_text(difference.abs())} of a full dose"
 }
 
@@ -159,24 +159,12 @@ fn tally_cells(tally: Tally, criterion: Criterion, period: Period) -> List<Text>
   }
 
   [
-    "{at_least}{percent_text(per_mille(tally.dose, period))}",
+    "{at_least}{percent_text(tally.dose.per_mille(period))}",
     level,
     "{tally.measured}",
     "{tally.unmeasured}",
     "{tally.overloaded}",
   ]
-}
-
-// It's rounded up, so a job that's over the limit never shows as 100.0%.
-fn per_mille(dose: Dose, period: Period) -> i128 {
-  spec whole = if period is :week { 5 * full_dose.units() } else { full_dose.units() }
-
-  claim (result > 1_000) == (dose.units() > whole)
-  claim (result - 1) * whole < dose.units() * 1_000 <= result * whole
-
-  billionths = dose.billionths + if dose.fraction > 0 { 1 } else { 0 }
-  step = period.allowance().billionths / 1_000
-  (billionths + step - 1) / step
 }
 
 fn percent_text(tenths: i128) -> Text { "{tenths / 10}.{tenths % 10}%" }
@@ -195,8 +183,3 @@ fn steady_level(dose: Dose, criterion: Criterion, period: Period) -> Text {
   tenths = F64(criterion.limit) + F64(criterion.exchange_rate) * doublings
   decibels.text(tenths.round().to_int() else panic("the dose is above zero"))
 }
-
-expect percent_text(per_mille(full_dose, :day)) == "100.0%"
-expect percent_text(per_mille(full_dose.plus(Dose { fraction: 1 }), :day)) == "100.1%"
-expect percent_text(per_mille(full_dose.times(5), :week)) == "100.0%"
-expect percent_text(per_mille(full_dose.times(5).plus(Dose { fraction: 1 }), :week)) == "100.1%"

@@ -1,4 +1,5 @@
 import ./decibels { Level }
+import ./dose { full_dose, smallest_dose }
 import ./exposure { ShiftMinute }
 import ./minutes { Minute }
 
@@ -42,6 +43,12 @@ test "shares, steady levels and the order of areas follow the formula" (
 
 test "doses of 50% and 300% have the levels that OSHA's table A-1 gives" {
   osha = Criterion { limit: 900, exchange_rate: 50 }
-  expect steady_level(Dose { billionths: full_dose.billionths / 2 }, osha, :day) == "85.0"
+  expect steady_level(osha.dose_per_second(900).times(4 * 60 * 60), osha, :day) == "85.0"
   expect steady_level(full_dose.times(3), osha, :day) == "97.9"
+}
+
+test "a full dose shows as 100.0%, and the least bit more as 100.1%" {
+  (period, full) = each((Period.day, full_dose), (Period.week, full_dose.times(5)))
+  expect percent_text(full.per_mille(period)) == "100.0%"
+  expect percent_text(full.plus(smallest_dose).per_mille(period)) == "100.1%"
 }

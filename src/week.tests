@@ -1,5 +1,5 @@
 import ./decibels { Level }
-import ./dose { Criterion, Dose, Limit }
+import ./dose { Criterion, doubled, Limit }
 import ./exposure { ShiftMinute }
 import ./minutes { Minute }
 
@@ -48,7 +48,7 @@ test "areas with equal doses go in the order first visited, though a day ranks t
 test "the longest week at the loudest level fits in a dose" {
   harshest = Criterion { limit: 600, exchange_rate: 20 }
   days = worked(List.filled(7, stay("press", 48 * 60, 2_000)), harshest)
-  expect add_up(days).total.dose == Dose { billionths: (7 * 6 * full_dose.billionths) << 70 }
+  expect add_up(days).total.dose == doubled(full_dose.times(7 * 6), 70)
 }
 
 test "a week that's within the limit still counts its loud days, and one that's unknown does too" {
