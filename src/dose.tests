@@ -1,7 +1,5 @@
 import big { Integer }
-
-const niosh = Criterion { limit: 850, exchange_rate: 30 }
-const osha = Criterion { limit: 900, exchange_rate: 50 }
+import ./samples { niosh, osha }
 
 // Other modules' tests need these, and can't see a dose's parts.
 pub const smallest_dose = Dose { fraction: 1 }

@@ -1,11 +1,5 @@
 import ./dose { doubled }
-
-const niosh = Criterion { limit: 850, exchange_rate: 30 }
-const osha = Criterion { limit: 900, exchange_rate: 50 }
-
-fn stay(area: Name, minutes: Size, level: Level?) -> List<ShiftMinute> {
-  List.filled(minutes, ShiftMinute { area, heard: Minute { levels: [level; 60] } })
-}
+import ./samples { harshest, niosh, osha, stay }
 
 test "a short loud stay outweighs a long quiet one, though the decibels average under the limit" {
   exposure = assess(stay("packing", 450, 700) + stay("press", 30, 1_000), niosh)
@@ -79,6 +73,6 @@ test "an assumed level can put a job over the limit, but never within it" {
 }
 
 test "the longest shift at the loudest level fits in a dose" {
-  exposure = assess(stay("press", 48 * 60, 2_000), Criterion { limit: 600, exchange_rate: 20 })
+  exposure = assess(stay("press", 48 * 60, 2_000), harshest)
   expect exposure.total.dose == doubled(full_dose.times(6), 70)
 }

@@ -1,16 +1,11 @@
 import ./decibels { Level }
 import ./dose { full_dose, smallest_dose }
-import ./exposure { ShiftMinute }
-import ./minutes { Minute }
+import ./samples { osha, stay }
 
 type Length = Int where 1 <= it <= 480
 
-fn stay(area: Name, level: Level, length: Length) -> List<ShiftMinute> {
-  List.filled(length, ShiftMinute { area, heard: Minute { levels: [level; 60] } })
-}
-
 // By the formula, in floats.
-fn minutes_at_limit(level: Level, length: Length, criterion: Criterion) -> F64 {
+fn minutes_at_limit(length: Length, level: Level, criterion: Criterion) -> F64 {
   F64(length) * F64(2).pow(F64(level - criterion.limit) / F64(criterion.exchange_rate))
 }
 
@@ -21,8 +16,8 @@ fn is_rounded_from(cell: Str, exact: F64) -> Bool {
 test "shares, steady levels and the order of areas follow the formula" (
   criterion: Criterion,
   period: Period,
-  press: (Level, Length),
-  weld: (Level, Length),
+  press: (Length, Level),
+  weld: (Length, Level),
 ) {
   shift = stay("press", press.0, press.1) + stay("weld", weld.0, weld.1)
   lines = breakdown(exposure.assess(shift, criterion), criterion, period)
@@ -42,7 +37,6 @@ test "shares, steady levels and the order of areas follow the formula" (
 }
 
 test "doses of 50% and 300% have the levels that OSHA's table A-1 gives" {
-  osha = Criterion { limit: 900, exchange_rate: 50 }
   expect steady_level(osha.dose_per_second(900).times(4 * 60 * 60), osha, :day) == "85.0"
   expect steady_level(full_dose.times(3), osha, :day) == "97.9"
 }

@@ -5,6 +5,7 @@ import server/rules
 import server/saved_state_disk
 import ./minutes { Reading, UnixSecond }
 import ./rota { Stint }
+import ./samples { niosh }
 
 with Fs, Disk, FileInfo, FileControl = FakeDisk.new(), turns.Turns = turns.one_at_a_time()
 
@@ -12,31 +13,37 @@ const first_day = Date { year: 1970, month: 1, day: 1 }
 
 fn minute_in(area: Name) -> Shift { Shift { start: 0, stints: [Stint { area, minutes: 1 }] } }
 
-// Saves a job that spends one minute in the press shop, and what was heard there.
-fn day_of_one_job() -> Day {
+// Saves a limit, and that many jobs. Each spends one minute in an area of the same name, and that
+// minute was heard.
+fn save_jobs(count: Int) {
   database.change(rules.no_caller(), (state, _) => {
-    state.set_criterion(Criterion { limit: 850, exchange_rate: 30 })
-    state.set_rota("setter", first_day, :works(minute_in("press")))
-    state.record("press", Reading { start: 0, seconds: 60, level: 800, overloaded: false })
+    state.set_criterion(niosh)
+    for number in 0..count {
+      name = Name.of("job{number}") else panic("it's a short name")
+      state.set_rota(name, first_day, :works(minute_in(name)))
+      state.record(name, Reading { start: 0, seconds: 60, level: 800, overloaded: false })
+    }
   })
-
-  day(first_day, Zone.new_utc())
 }
+
+fn begin_day() -> Day { day(first_day, Zone.new_utc()) }
+fn begin_week() -> Week { week_from(first_day, Zone.new_utc()) }
 
 // test/shutdown.py checks the reply that this leads to.
 test "each kind of report is refused once its task has been canceled" {
   with saved_state.Store = saved_state_disk.open_in(database, "data") {
-    today = day_of_one_job()
-    expect today.summary()[2].starts_with("setter  within")
-    this_week = week_from(first_day, Zone.new_utc())
+    save_jobs(1)
+    today = begin_day()
+    expect today.summary()[2].starts_with("job0  within")
+    this_week = begin_week()
     _ = tasks.within(1s, () => {
       _ = tasks.sleep(2s)
       expect today.summary() fails Rejection.stopping
-      expect today.job_report("setter") fails Rejection.stopping
-      expect today.what_if("setter", minute_in("weld")) fails Rejection.stopping
+      expect today.job_report("job0") fails Rejection.stopping
+      expect today.what_if("job0", minute_in("weld")) fails Rejection.stopping
       expect this_week.summary() fails Rejection.stopping
-      expect this_week.job_report("setter") fails Rejection.stopping
-      expect this_week.what_if("setter", :works(minute_in("weld"))) fails Rejection.stopping
+      expect this_week.job_report("job0") fails Rejection.stopping
+      expect this_week.what_if("job0", :works(minute_in("weld"))) fails Rejection.stopping
     })
   }
 }
@@ -45,13 +52,14 @@ test "readings that can't be read from the disk aren't taken for unmeasured minu
   var opened = saved_state_disk.open_in(database, "data")
   opened.fail_reads("weld")
   with saved_state.Store = edit opened {
-    today = day_of_one_job()
-    expect today.job_report("setter").has("verdict within")
-    expect today.what_if("setter", minute_in("weld")) fails error.Error { status: 503, .. }
+    save_jobs(1)
+    today = begin_day()
+    expect today.job_report("job0").has("verdict within")
+    expect today.what_if("job0", minute_in("weld")) fails error.Error { status: 503, .. }
 
-    this_week = week_from(first_day, Zone.new_utc())
-    expect this_week.job_report("setter").has("verdict unknown")
-    expect this_week.what_if("setter", :works(minute_in("weld"))) fails error.Error {
+    this_week = begin_week()
+    expect this_week.job_report("job0").has("verdict unknown")
+    expect this_week.what_if("job0", :works(minute_in("weld"))) fails error.Error {
       status: 503,
       ..,
     }
@@ -60,17 +68,8 @@ test "readings that can't be read from the disk aren't taken for unmeasured minu
 
 // ## Reports on a busy server
 
-// Saves a limit, and that many jobs, which each spend one minute in an area of their own.
-fn save_jobs(count: Int) {
-  database.change(rules.no_caller(), (state, _) => {
-    state.set_criterion(Criterion { limit: 850, exchange_rate: 30 })
-    for number in 0..count {
-      name = Name.of("job{number}") else panic("it's a short name")
-      state.set_rota(name, first_day, :works(minute_in(name)))
-      state.record(name, Reading { start: 0, seconds: 60, level: 800, overloaded: false })
-    }
-  })
-
+fn save_many_jobs_to_files() {
+  save_jobs(100)
   database.erase_removed_data()  // This moves the readings into the store's files.
 }
 
@@ -90,9 +89,9 @@ test "a long report is finished, though the store rewrites its files meanwhile" 
   set_time_limit(120s)
   with saved_state.Store = saved_state_disk.open_in(database, "data") {
     database.upkeep().run(() => {
-      save_jobs(100)
+      save_many_jobs_to_files()
       (report, _) = tasks.all(
-        () => tasks.cancel_when(() => day(first_day, Zone.new_utc()).summary(), keep_core_busy),
+        () => tasks.cancel_when(() => begin_day().summary(), keep_core_busy),
         () => {
           for second in 0..2 {
             hear_another_day(86_400 + second)
@@ -108,18 +107,18 @@ test "a long report is finished, though the store rewrites its files meanwhile" 
 
 test "a report keeps the assumed levels that it began with, though it gets newer readings" {
   with saved_state.Store = saved_state_disk.open_in(database, "data") {
-    _ = day_of_one_job()
+    save_jobs(1)
     database.change(rules.no_caller(), (state, _) => {
       state.set_rota("driver", first_day, :works(minute_in("yard")))
       state.set_assumed_level("yard", 1_300)
     })
 
-    (today, this_week) = (day(first_day, Zone.new_utc()), week_from(first_day, Zone.new_utc()))
+    (today, this_week) = (begin_day(), begin_week())
     before = today.summary() + this_week.summary()
     expect before.count(line => line.starts_with("driver  over")) == 2
     database.change(rules.no_caller(), (state, _) => {
       state.drop_assumed_level("yard")
-      state.set_assumed_level("press", 1_300)
+      state.set_assumed_level("job0", 1_300)
     })
 
     expect today.summary() + this_week.summary() == before
@@ -148,11 +147,11 @@ fn carry_out(event: Meanwhile, start: UnixSecond) {
 fn each_report(period: Period) -> List<Text> {
   match period {
     :day => {
-      today = day(first_day, Zone.new_utc())
+      today = begin_day()
       today.job_report("job0") + today.what_if("job0", minute_in("job1")) + today.summary()
     }
     :week => {
-      this_week = week_from(first_day, Zone.new_utc())
+      this_week = begin_week()
       this_week.job_report("job0")
         + this_week.what_if("job0", :works(minute_in("job1")))
         + this_week.summary()
@@ -165,7 +164,7 @@ test "a report says what it would on an idle server, whatever happens after it b
   (period, first, second) = (each(Period.all), each(Meanwhile.all), each(Meanwhile.all))
   with saved_state.Store = saved_state_disk.open_in(database, "data") {
     database.upkeep().run(() => {
-      save_jobs(100)
+      save_many_jobs_to_files()
       when_idle = each_report(period)
       (when_busy, _) = tasks.all(
         () => tasks.cancel_when(() => each_report(period), keep_core_busy),

@@ -2,12 +2,7 @@ import ./decibels { Level }
 import ./dose { Criterion, doubled, Limit }
 import ./exposure { ShiftMinute }
 import ./minutes { Minute }
-
-const niosh = Criterion { limit: 850, exchange_rate: 30 }
-
-fn stay(area: Name, minutes: Size, level: Level?) -> List<ShiftMinute> {
-  List.filled(minutes, ShiftMinute { area, heard: Minute { levels: [level; 60] } })
-}
+import ./samples { harshest, niosh, stay }
 
 fn january(day: Int) -> Date { Date.of(2027, 1, day) else panic("a bad date in a test") }
 
@@ -46,7 +41,6 @@ test "areas with equal doses go in the order first visited, though a day ranks t
 }
 
 test "the longest week at the loudest level fits in a dose" {
-  harshest = Criterion { limit: 600, exchange_rate: 20 }
   days = worked(List.filled(7, stay("press", 48 * 60, 2_000)), harshest)
   expect add_up(days).total.dose == doubled(full_dose.times(7 * 6), 70)
 }
