@@ -2,7 +2,7 @@
 import tasks
 import time
 import server/scenarios {
-  checkpoint, count_writes_containing, move_clock, power_loss, run_command, send_sigterm,
+  checkpoint, close, count_writes_containing, move_clock, power_loss, run_command, send_sigterm,
   set_disk_fault, start, udp_connect_to, write_bytes, write_bytes_until,
 }
 
@@ -52,23 +52,41 @@ fn hear(area: Str, from: Str, minutes: Int, level_and_status: Str) {
   }
 }
 
+fn ask_verbatim(request: Str) -> Text { send("ann", request) }
+
 // Sends a request as ann, and returns the reply's lines without their padding.
 fn ask(request: Str) -> List<Text> {
-  send("ann", request).lines().map(line => line.words().list().join(" "))
+  ask_verbatim(request).lines().map(line => line.words().list().join(" "))
+}
+
+fn expect_ok(request: Str) { expect ask_verbatim(request) == "OK" }
+
+fn reconnect() {
+  close("ann")
+  sign_in("ann")
+}
+
+// Starts the server again, with the same arguments unless it's given others, and signs ann back in.
+fn restart(new_arguments: [Text] = []) {
+  start(new_arguments)
+  reconnect()
+}
+
+fn restart_after_power_loss() {
+  power_loss()
+  restart()
 }
 
 // ## The limit
 
 test "there's no limit until the hygienist chooses one, and then it's kept" {
   with_server(() => {
-    expect send("ann", "LIMIT").starts_with("ERR no_limit")
-    expect send("ann", "LIMIT 87.5 3") == "OK"
-    expect send("ann", "LIMIT 90 0").starts_with("ERR limit")
+    expect ask("LIMIT")[0].starts_with("ERR no_limit")
+    expect_ok("LIMIT 87.5 3")
+    expect ask("LIMIT 90 0")[0].starts_with("ERR limit")
 
-    power_loss()
-    start([])
-    sign_in("bo")
-    expect send("bo", "LIMIT") == "limit 87.5 dB for 8 hours, exchange rate 3.0 dB\nOK"
+    restart_after_power_loss()
+    expect ask_verbatim("LIMIT") == "limit 87.5 dB for 8 hours, exchange rate 3.0 dB\nOK"
   })
 }
 
@@ -76,18 +94,16 @@ test "there's no limit until the hygienist chooses one, and then it's kept" {
 
 test "rotas can be set, replaced and dropped, and they survive a power failure" {
   with_server(() => {
-    expect send("ann", "ROTA fitter 2027-02-01 off") == "OK"
-    expect send("ann", "ROTA fitter 2027-01-04 06:00 weld 14:00") == "OK"
-    expect send("ann", "ROTA fitter 2027-01-04 22:00 press 02:00 weld 06:00") == "OK"
-    expect send("ann", "ROTA packer 2027-01-04 06:00 packing 14:00") == "OK"
-    expect send("ann", "DROP packer 2027-01-04") == "OK"
-    expect send("ann", "DROP packer 2027-01-04") == "ERR missing: that job has no such rota"
+    expect_ok("ROTA fitter 2027-02-01 off")
+    expect_ok("ROTA fitter 2027-01-04 06:00 weld 14:00")
+    expect_ok("ROTA fitter 2027-01-04 22:00 press 02:00 weld 06:00")
+    expect_ok("ROTA packer 2027-01-04 06:00 packing 14:00")
+    expect_ok("DROP packer 2027-01-04")
+    expect ask_verbatim("DROP packer 2027-01-04") == "ERR missing: that job has no such rota"
 
-    power_loss()
-    start([])
-    sign_in("bo")
-    expect send("bo", "JOBS") == "fitter\nOK"
-    expect send("bo", "ROTAS fitter")
+    restart_after_power_loss()
+    expect ask_verbatim("JOBS") == "fitter\nOK"
+    expect ask_verbatim("ROTAS fitter")
       == "2027-01-04 22:00 press 02:00 weld 06:00\n2027-02-01 off\nOK"
   })
 }
@@ -95,14 +111,14 @@ test "rotas can be set, replaced and dropped, and they survive a power failure" 
 test "a change that can't be saved isn't confirmed or shown" {
   with_server(() => {
     set_disk_fault(:full)
-    expect send("ann", "ROTA fitter 2027-01-04 off").starts_with("ERR down")
-    expect send("ann", "JOBS") == "OK"
+    expect ask("ROTA fitter 2027-01-04 off")[0].starts_with("ERR down")
+    expect ask_verbatim("JOBS") == "OK"
   })
 }
 
 test "when two hygienists drop a rota at once, one of them is told that it's gone" {
   with_server(() => {
-    expect send("ann", "ROTA fitter 2027-01-04 off") == "OK"
+    expect_ok("ROTA fitter 2027-01-04 off")
     sign_in("bo")
     replies =
       simulate(only: [], () => tasks.map(["ann", "bo"], who => send(who, "DROP fitter 2027-01-04")))
@@ -114,33 +130,31 @@ test "when two hygienists drop a rota at once, one of them is told that it's gon
 
 test "assumed levels can be set, replaced and removed, and they survive a power failure" {
   with_server(() => {
-    expect send("ann", "ASSUME") == "OK"
+    expect ask_verbatim("ASSUME") == "OK"
     for words in ["yard 90", "yard-2 0", "dock 100.5", "yard 94", "canteen 70", "dock none"] {
-      expect send("ann", "ASSUME {words}") == "OK"
+      expect_ok("ASSUME {words}")
     }
 
-    expect send("ann", "ASSUME dock none") == "ERR missing: that area has no assumed level"
-    expect send("ann", "ASSUME yard 200.1").starts_with("ERR level:")
+    expect ask_verbatim("ASSUME dock none") == "ERR missing: that area has no assumed level"
+    expect ask("ASSUME yard 200.1")[0].starts_with("ERR level:")
 
-    power_loss()
-    start([])
-    sign_in("bo")
-    expect send("bo", "ASSUME") == "canteen 70.0\nyard 94.0\nyard-2 0.0\nOK"
+    restart_after_power_loss()
+    expect ask_verbatim("ASSUME") == "canteen 70.0\nyard 94.0\nyard-2 0.0\nOK"
   })
 }
 
 test "a change to an assumed level that can't be saved isn't confirmed or shown" {
   with_server(() => {
-    expect send("ann", "ASSUME yard 94") == "OK"
+    expect_ok("ASSUME yard 94")
     set_disk_fault(:full)
-    expect send("ann", "ASSUME {each("yard 80", "dock 80", "yard none")}").starts_with("ERR down")
-    expect send("ann", "ASSUME") == "yard 94.0\nOK"
+    expect ask("ASSUME {each("yard 80", "dock 80", "yard none")}")[0].starts_with("ERR down")
+    expect ask_verbatim("ASSUME") == "yard 94.0\nOK"
   })
 }
 
 test "when two hygienists remove an assumed level at once, one of them is told that it's gone" {
   with_server(() => {
-    expect send("ann", "ASSUME yard 94") == "OK"
+    expect_ok("ASSUME yard 94")
     sign_in("bo")
     replies =
       simulate(only: [], () => tasks.map(["ann", "bo"], who => send(who, "ASSUME yard none")))
@@ -150,7 +164,7 @@ test "when two hygienists remove an assumed level at once, one of them is told t
 
 test "when two hygienists want the last place for an assumed level, one of them gets it" {
   with_server(() => {
-    for number in 0..99 { expect send("ann", "ASSUME area{number} 80") == "OK" }
+    for number in 0..99 { expect_ok("ASSUME area{number} 80") }
     sign_in("bo")
     replies =
       simulate(only: [], () => tasks.map(["ann", "bo"], who => send(who, "ASSUME {who} 80")))
@@ -194,7 +208,7 @@ test "a datagram without a meter's token gets no reply, and the server carries o
 
     expect write_bytes("press", [0xff, 0], 1s).bytes().is_empty()
     expect send_reading("press", "600 60 91.5 ok") == "OK 600 60"
-    expect send("bo", "AUTH {meter_token("press")}").starts_with("ERR token")
+    expect send("stranger", "AUTH {meter_token("press")}").starts_with("ERR token")
   })
 }
 
@@ -202,8 +216,8 @@ test "a datagram without a meter's token gets no reply, and the server carries o
 
 // Ten minutes past midnight in the weld shop, after five in the press shop and five in the canteen.
 fn set_up_fitter() {
-  expect ask("LIMIT 85 3") == ["OK"]
-  expect ask("ROTA fitter 2027-01-04 23:50 canteen 23:55 press 00:00 weld 00:10") == ["OK"]
+  expect_ok("LIMIT 85 3")
+  expect_ok("ROTA fitter 2027-01-04 23:50 canteen 23:55 press 00:00 weld 00:10")
   hear("canteen", "04T22:50", 20, "85 ok")
   hear("press", "04T22:50", 20, "103 ok")
   hear("weld", "04T22:50", 20, "94 ok")
@@ -212,7 +226,7 @@ fn set_up_fitter() {
 test "a job's report shows its dose and its sources, under the limit that's chosen now" {
   with_server(() => {
     set_up_fitter()
-    expect send("ann", "JOB fitter 2027-01-04") == """
+    expect ask_verbatim("JOB fitter 2027-01-04") == """
       2027-01-04, limit 85.0 dB for 8 hours, exchange rate 3.0 dB, times in Europe/Paris
       rota 23:50 canteen 23:55 press 00:00 weld 00:10
       verdict within
@@ -224,7 +238,7 @@ test "a job's report shows its dose and its sources, under the limit that's chos
       OK
       """
 
-    expect ask("LIMIT 82 3") == ["OK"]
+    expect_ok("LIMIT 82 3")
     expect ask("JOB fitter 2027-01-04").has("verdict over")
     expect ask("JOB fitter 2027-01-04").has("TOTAL 168.8% 84.3 20 0 0")
   })
@@ -233,10 +247,10 @@ test "a job's report shows its dose and its sources, under the limit that's chos
 test "a day's report has every job at work, with those over the limit first" {
   with_server(() => {
     set_up_fitter()
-    expect ask("ROTA setter 2027-01-04 23:50 press 00:20") == ["OK"]
-    expect ask("ROTA driver 2027-01-04 06:00 yard 14:00") == ["OK"]
-    expect ask("ROTA cook 2027-01-04 23:50 canteen 00:10") == ["OK"]
-    expect ask("ROTA welder 2027-01-04 off") == ["OK"]
+    expect_ok("ROTA setter 2027-01-04 23:50 press 00:20")
+    expect_ok("ROTA driver 2027-01-04 06:00 yard 14:00")
+    expect_ok("ROTA cook 2027-01-04 23:50 canteen 00:10")
+    expect_ok("ROTA welder 2027-01-04 off")
     expect ask("REPORT 2027-01-04") == [
       "2027-01-04, limit 85.0 dB for 8 hours, exchange rate 3.0 dB, times in Europe/Paris",
       "job verdict main_source share dose 8h_dB measured unmeasured overloaded",
@@ -268,8 +282,8 @@ test "a day is assessed by the rota that was in force on it" {
   with_server(() => {
     expect ask("JOB fitter 2027-01-04")[0].starts_with("ERR no_limit")
     set_up_fitter()
-    expect ask("ROTA fitter 2027-01-06 06:00 yard 14:00") == ["OK"]
-    expect ask("ROTA fitter 2027-01-09 off") == ["OK"]
+    expect_ok("ROTA fitter 2027-01-06 06:00 yard 14:00")
+    expect_ok("ROTA fitter 2027-01-09 off")
 
     expect ask("JOB fitter 2027-01-04").has("verdict within")
     expect ask("JOB fitter 2027-01-05").has("TOTAL >=0.0% - 0 20 0")
@@ -284,42 +298,40 @@ test "each kind of report uses the day's part of a pattern, which survives a pow
   with_server(() => {
     set_up_fitter()
     pattern = "2x 06:00 yard 14:00 / 23:50 weld 00:10 / 2x off"
-    expect ask("ROTA welder 2026-12-28 {pattern}") == ["OK"]
-    power_loss()
-    start([])
-    sign_in("bo")
+    expect_ok("ROTA welder 2026-12-28 {pattern}")
+    restart_after_power_loss()
 
-    expect send("bo", "ROTAS welder") == "2026-12-28 {pattern}\nOK"
-    expect send("bo", "JOB welder 2027-01-03").contains("rota 06:00 yard 14:00\nverdict unknown")
-    expect send("bo", "JOB welder 2027-01-04").contains("rota 23:50 weld 00:10\nverdict within")
-    expect send("bo", "REPORT 2027-01-04").contains("welder  within")
-    expect not send("bo", "REPORT 2027-01-05").contains("welder")
-    expect send("bo", "WHATIF welder 2027-01-04 23:50 weld 00:00").contains("change -16.7%")
-    expect send("bo", "WHATIF welder 2027-01-05 23:50 weld 00:00").starts_with("ERR no_shift")
-    expect send("bo", "WHATIF welder 2027-01-04 2x 23:50 weld 00:00").starts_with("ERR shift")
+    expect ask_verbatim("ROTAS welder") == "2026-12-28 {pattern}\nOK"
+    expect ask_verbatim("JOB welder 2027-01-03").contains("rota 06:00 yard 14:00\nverdict unknown")
+    expect ask_verbatim("JOB welder 2027-01-04").contains("rota 23:50 weld 00:10\nverdict within")
+    expect ask_verbatim("REPORT 2027-01-04").contains("welder  within")
+    expect not ask_verbatim("REPORT 2027-01-05").contains("welder")
+    expect ask_verbatim("WHATIF welder 2027-01-04 23:50 weld 00:00").contains("change -16.7%")
+    expect ask("WHATIF welder 2027-01-05 23:50 weld 00:00")[0].starts_with("ERR no_shift")
+    expect ask("WHATIF welder 2027-01-04 2x 23:50 weld 00:00")[0].starts_with("ERR shift")
   })
 }
 
 test "a shift that the clocks skip isn't called within the limit, or a gain" {
   with_server(() => {
     // Paris goes from 02:00 to 03:00 on that night.
-    expect ask("LIMIT 85 3") == ["OK"]
-    expect ask("ROTA stoker 2026-03-29 02:10 press 02:40") == ["OK"]
+    expect_ok("LIMIT 85 3")
+    expect_ok("ROTA stoker 2026-03-29 02:10 press 02:40")
     expect ask("REPORT 2026-03-29").has("stoker unknown - - >=0.0% - 0 0 0")
     expect ask("JOB stoker 2026-03-29").has("verdict unknown")
 
     no_answer = "change unknown, since the clocks skip a whole shift"
     expect ask("WHATIF stoker 2026-03-29 02:00 weld 03:00").has(no_answer)
     expect ask("WHATIF stoker 2026-03-29 06:00 weld 14:00").has(no_answer)
-    expect ask("ROTA fitter 2026-03-29 06:00 weld 14:00") == ["OK"]
+    expect_ok("ROTA fitter 2026-03-29 06:00 weld 14:00")
     expect ask("WHATIF fitter 2026-03-29 02:00 weld 03:00").has(no_answer)
   })
 }
 
 test "readings that reach one minute at the same time all count" {
   with_server(() => {
-    expect ask("LIMIT 85 3") == ["OK"]
-    expect ask("ROTA fitter 2027-01-04 07:00 press 07:01") == ["OK"]
+    expect_ok("LIMIT 85 3")
+    expect_ok("ROTA fitter 2027-01-04 07:00 press 07:01")
     simulate(only: [], () => {
       _ = tasks.map_index(3, i => {
         udp_connect_to("sender-{i}", 8091)
@@ -335,23 +347,21 @@ test "readings that reach one minute at the same time all count" {
 // This runs many times, each with a crash, a power loss or a bad disk at a different point.
 test "whatever fails, a reading is saved whole or not at all, and a confirmed one is kept" {
   with_server(() => {
-    expect ask("LIMIT 85 3") == ["OK"]
-    expect ask("ROTA fitter 2027-01-04 07:00 press 07:02") == ["OK"]
+    expect_ok("LIMIT 85 3")
+    expect_ok("ROTA fitter 2027-01-04 07:00 press 07:02")
     reading = "{unix_time("04T06:00") + 30} 60 109 ok"
     reply = simulate(() => send_reading("press", reading))
 
-    sign_in("bo")
-    report = send("bo", "JOB fitter 2027-01-04")
+    reconnect()
+    report = ask_verbatim("JOB fitter 2027-01-04")
     was_saved = report.contains(">=53.4%")
     was_dropped = report.contains(">=0.0%")
     expect was_saved or (was_dropped and not reply.starts_with("OK"))
 
     // The meter sends it again, and it counts once.
     expect send_reading("press", reading).starts_with("OK")
-    power_loss()
-    start([])
-    sign_in("cy")
-    expect send("cy", "JOB fitter 2027-01-04").contains(">=53.4%")
+    restart_after_power_loss()
+    expect ask_verbatim("JOB fitter 2027-01-04").contains(">=53.4%")
   })
 }
 
@@ -386,7 +396,7 @@ test "a move to or from an unmeasured area has no known effect" {
     to_yard = ask("WHATIF fitter 2027-01-04 23:50 yard 00:10")
     expect to_yard.has("verdict unknown") and to_yard.has(no_answer)
 
-    expect ask("ROTA driver 2027-01-04 23:50 yard 00:10") == ["OK"]
+    expect_ok("ROTA driver 2027-01-04 23:50 yard 00:10")
     expect ask("WHATIF driver 2027-01-04 23:50 weld 00:10").has(no_answer)
     expect ask("WHATIF nobody 2027-01-04 23:50 weld 00:10")[0].starts_with("ERR no_shift")
   })
@@ -399,7 +409,7 @@ test "a move to or from an overloaded meter has no known effect" {
     no_answer = "change unknown, since some minutes are unmeasured or overloaded"
     expect ask("WHATIF fitter 2027-01-04 23:50 canteen 00:10").has(no_answer)
 
-    expect ask("ROTA cook 2027-01-04 23:50 canteen 00:10") == ["OK"]
+    expect_ok("ROTA cook 2027-01-04 23:50 canteen 00:10")
     expect ask("WHATIF cook 2027-01-04 23:50 weld 00:10").has(no_answer)
   })
 }
@@ -409,8 +419,8 @@ test "a move to or from an overloaded meter has no known effect" {
 test "a job's week has a row for each day with a shift, and marks only the figures that lack data" {
   with_server(() => {
     set_up_fitter()
-    expect ask("ROTA fitter 2027-01-05 off / 06:00 weld 06:30 / 54x off") == ["OK"]
-    expect send("ann", "WEEK JOB fitter 2027-01-01") == """
+    expect_ok("ROTA fitter 2027-01-05 off / 06:00 weld 06:30 / 54x off")
+    expect ask_verbatim("WEEK JOB fitter 2027-01-01") == """
       2027-01-01 to 2027-01-07, limit 85.0 dB for 40 hours, exchange rate 3.0 dB, times in Europe/Paris
       date        verdict  main_source  share    dose  8h_dB  measured  unmeasured  overloaded
       2027-01-04  within   press        79.0%   84.4%   84.3        20           0           0
@@ -430,12 +440,12 @@ test "a week's report has every job with a shift in it, ordered like a day's" {
   with_server(() => {
     set_up_fitter()
     hear("press", "03T22:50", 1, "121 ok")
-    expect ask("ROTA setter 2027-01-03 23:50 press 00:20") == ["OK"]
-    expect ask("ROTA driver 2027-01-04 06:00 yard 14:00") == ["OK"]
-    expect ask("ROTA cook 2027-01-04 23:50 canteen 00:10") == ["OK"]
-    expect ask("ROTA baker 2027-01-04 23:50 canteen 00:10") == ["OK"]
-    expect ask("ROTA minder 2027-01-04 23:50 press 00:10") == ["OK"]
-    expect ask("ROTA welder 2026-12-29 7x off / 06:00 weld 14:00") == ["OK"]
+    expect_ok("ROTA setter 2027-01-03 23:50 press 00:20")
+    expect_ok("ROTA driver 2027-01-04 06:00 yard 14:00")
+    expect_ok("ROTA cook 2027-01-04 23:50 canteen 00:10")
+    expect_ok("ROTA baker 2027-01-04 23:50 canteen 00:10")
+    expect_ok("ROTA minder 2027-01-04 23:50 press 00:10")
+    expect_ok("ROTA welder 2026-12-29 7x off / 06:00 weld 14:00")
     expect ask("WEEK REPORT 2026-12-29") == [
       "2026-12-29 to 2027-01-04, limit 85.0 dB for 40 hours, exchange rate 3.0 dB, times in Europe/Paris",
       "job verdict worst_day main_source share dose 40h_dB measured unmeasured overloaded shifts days_over",
@@ -454,7 +464,7 @@ test "a week's report has every job with a shift in it, ordered like a day's" {
 test "a shift counts whole in the week where it begins, even if it overlaps another" {
   with_server(() => {
     set_up_fitter()
-    expect ask("ROTA welder 2027-01-04 23:50 weld 00:10 / 00:00 weld 00:10 / 54x off") == ["OK"]
+    expect_ok("ROTA welder 2027-01-04 23:50 weld 00:10 / 00:00 weld 00:10 / 54x off")
     expect ask("WEEK JOB welder 2026-12-29").has("TOTAL 6.7% 73.3 20 0 0")
     expect ask("WEEK JOB welder 2026-12-30").has("TOTAL 10.0% 75.0 30 0 0")
     expect ask("WEEK JOB welder 2027-01-05").has("TOTAL 3.4% 70.3 10 0 0")
@@ -464,7 +474,7 @@ test "a shift counts whole in the week where it begins, even if it overlaps anot
 test "a proposed pattern begins on the week's date, replaces every rota in it and isn't saved" {
   with_server(() => {
     set_up_fitter()
-    expect ask("ROTA fitter 2027-01-05 off") == ["OK"]
+    expect_ok("ROTA fitter 2027-01-05 off")
     (rotas, report) = (ask("ROTAS fitter"), ask("WEEK JOB fitter 2027-01-03"))
     expect ask("WEEK WHATIF fitter 2027-01-03 1x off / 23:50 press 00:10 / 5x off")
       == [report[0], "current"] + report[1..report.size - 1] + [
@@ -490,8 +500,8 @@ test "a proposed pattern begins on the week's date, replaces every rota in it an
 
 // The clocks skip the first day's shift, and the second day's is fully measured.
 fn set_up_stoker() {
-  expect ask("LIMIT 85 3") == ["OK"]
-  expect ask("ROTA stoker 2026-03-29 2x 02:10 press 02:11 / 5x off") == ["OK"]
+  expect_ok("LIMIT 85 3")
+  expect_ok("ROTA stoker 2026-03-29 2x 02:10 press 02:11 / 5x off")
   at = (time.parse("2026-03-30T00:10:00Z") else panic("a bad time in a test")).seconds()
   expect send_reading("press", "{at} 60 85 ok") == "OK {at} 60"
 }
@@ -519,7 +529,7 @@ test "a change to or from a week with a skipped shift has no known effect" {
     no_answer = "change unknown, since the clocks skip a whole shift"
     expect ask("WEEK WHATIF stoker 2026-03-29 off / 02:10 press 02:11 / 5x off").has(no_answer)
 
-    expect ask("ROTA minder 2026-03-30 02:10 press 02:11 / 6x off") == ["OK"]
+    expect_ok("ROTA minder 2026-03-30 02:10 press 02:11 / 6x off")
     expect ask("WEEK WHATIF minder 2026-03-29 2x 02:10 press 02:11 / 5x off").has(no_answer)
   })
 }
@@ -527,9 +537,9 @@ test "a change to or from a week with a skipped shift has no known effect" {
 test "a week is refused with no limit, no shift or no room in the calendar" {
   with_server(() => {
     expect ask("WEEK JOB fitter 2027-01-04")[0].starts_with("ERR no_limit:")
-    expect ask("LIMIT 85 3") == ["OK"]
-    expect ask("ROTA fitter 2027-01-04 06:00 weld 06:01") == ["OK"]
-    expect ask("ROTA porter 2027-01-04 23:59 weld 00:01") == ["OK"]
+    expect_ok("LIMIT 85 3")
+    expect_ok("ROTA fitter 2027-01-04 06:00 weld 06:01")
+    expect_ok("ROTA porter 2027-01-04 23:59 weld 00:01")
 
     expect ask("WEEK JOB fitter 2026-12-28")[0].starts_with("ERR no_shift:")
     expect ask("WEEK JOB nobody 2027-01-04")[0].starts_with("ERR no_shift:")
@@ -547,8 +557,9 @@ test "a week is refused with no limit, no shift or no room in the calendar" {
 test "an assumed level counts in its own area until a reading comes, and stays unmeasured" {
   with_server(() => {
     set_up_fitter()
-    expect ask("ROTA driver 2027-01-04 23:50 dock 00:00 weld 00:20 yard 01:20") == ["OK"]
-    expect ask("ASSUME yard 94") == ["OK"] and ask("ASSUME weld 97") == ["OK"]
+    expect_ok("ROTA driver 2027-01-04 23:50 dock 00:00 weld 00:20 yard 01:20")
+    expect_ok("ASSUME yard 94")
+    expect_ok("ASSUME weld 97")
     expect ask("JOB driver 2027-01-04").last_items(7) == [
       "verdict over",
       "area share dose 8h_dB measured unmeasured overloaded",
@@ -573,24 +584,26 @@ test "each report lists the assumed levels under its heading, and is as before o
     command = each("REPORT", "JOB fitter", "WHATIF fitter")
     proposal = if command == "WHATIF fitter" { "23:50 weld 00:10" } else { "" }
     request = "{each("", "WEEK ")}{command} 2027-01-04 {proposal}"
-    expect ask("ROTA fitter 2027-01-05 off") == ["OK"]
-    before = send("ann", request)
+    expect_ok("ROTA fitter 2027-01-05 off")
+    before = ask_verbatim(request)
 
     // Every second in the press shop has a reading, and nobody goes to the yard.
-    expect ask("ASSUME yard 94") == ["OK"] and ask("ASSUME press 120.5") == ["OK"]
-    var lines = send("ann", request).lines()
+    expect_ok("ASSUME yard 94")
+    expect_ok("ASSUME press 120.5")
+    var lines = ask_verbatim(request).lines()
     expect lines.remove(1) == "assumed press 120.5 dB, yard 94.0 dB"
     expect lines.join("\n") == before
 
-    expect ask("ASSUME yard none") == ["OK"] and ask("ASSUME press none") == ["OK"]
-    expect send("ann", request) == before
+    expect_ok("ASSUME yard none")
+    expect_ok("ASSUME press none")
+    expect ask_verbatim(request) == before
   })
 }
 
 test "a move to an area with an assumed level isn't called within the limit, or a gain" {
   with_server(() => {
     set_up_fitter()
-    expect ask("ASSUME yard 70") == ["OK"]
+    expect_ok("ASSUME yard 70")
     reply = ask("{each("", "WEEK ")}WHATIF fitter 2027-01-04 23:50 yard 00:10")
     expect reply.last_items(6)[0] == "verdict unknown"
     expect reply.last_items(6)[2].starts_with("yard 100.0% >=0.")
@@ -605,16 +618,16 @@ test "a move to an area with an assumed level isn't called within the limit, or 
 test "each report names the zone in which it placed its shifts" {
   with_server(() => {
     (zone, noon) = each(("GMT", "04T12:00"), ("US/Eastern", "04T17:00"), ("Etc/GMT-3", "04T09:00"))
-    expect ask("LIMIT 85 3") == ["OK"] and ask("ASSUME yard 94") == ["OK"]
-    expect ask("ROTA fitter 2027-01-04 12:00 press 12:01 / 6x off") == ["OK"]
+    expect_ok("LIMIT 85 3")
+    expect_ok("ASSUME yard 94")
+    expect_ok("ROTA fitter 2027-01-04 12:00 press 12:01 / 6x off")
     hear("press", noon, 1, "85 ok")
-    start(arguments.replace("Europe/Paris", zone).words().map(word => "{word}"))
-    sign_in("bo")
+    restart(arguments.replace("Europe/Paris", zone).words().map(word => "{word}"))
 
     for period in ["", "WEEK "] {
       for command in ["REPORT", "JOB fitter", "WHATIF fitter"] {
         proposal = if command == "WHATIF fitter" { "12:00 press 12:01" } else { "" }
-        reply = send("bo", "{period}{command} 2027-01-04 {proposal}")
+        reply = ask_verbatim("{period}{command} 2027-01-04 {proposal}")
         expect reply.contains("within") and reply.lines()[0].ends_with(" dB, times in {zone}")
       }
     }
@@ -659,8 +672,9 @@ const each_report: [Str; 6] = [
 test "a shutdown answers every request that was waiting, and saves just the changes that it confirms" {
   with_server(() => {
     changes = each(1, 6, 11, 12, 13, 40)
-    expect ask("LIMIT 85 3") == ["OK"] and ask("ROTA fitter 2027-01-04 06:00 weld 06:02") == ["OK"]
-    when_idle = each_report.map(request => "{send("ann", request)}\n")
+    expect_ok("LIMIT 85 3")
+    expect_ok("ROTA fitter 2027-01-04 06:00 weld 06:02")
+    when_idle = each_report.map(request => "{ask_verbatim(request)}\n")
     stopping = "ERR stopping: the server is shutting down\n"
 
     set_disk_fault(:slow(250ms))
@@ -675,9 +689,8 @@ test "a shutdown answers every request that was waiting, and saves just the chan
     )
 
     set_disk_fault(:ok)
-    start([])
-    sign_in("bo")
-    saved = send("bo", "JOBS").lines().count(job => job.starts_with("job"))
+    restart()
+    saved = ask_verbatim("JOBS").lines().count(job => job.starts_with("job"))
     reports = if changes < 11 { when_idle.join("") } else { stopping.repeat(6) }
     expect saved == min(changes, 13)
     expect reply.bytes().utf8_lossy()
@@ -693,7 +706,7 @@ test "nothing runs without a hygienist's token" {
     reply = write_bytes("stranger", "{first_line}\nROTA fitter 2027-01-04 off\n", 1s)
     expect reply.bytes() == "ERR token: begin with AUTH and a hygienist's token\n"
     expect reply.is_closed()
-    expect send("ann", "JOBS") == "OK"
+    expect ask_verbatim("JOBS") == "OK"
   })
 }
 
@@ -701,9 +714,9 @@ test "a line that isn't a command closes the connection, and the lines after it 
   with_server(() => {
     reply = write_bytes("ann", "HELLO\nROTA fitter 2027-01-04 off\n", 1s)
     expect reply.bytes() == "ERR unknown: there's no such command\n" and reply.is_closed()
-    sign_in("bo")
-    expect send("bo", "JOBS") == "OK"
-    expect send("bo", "x".repeat(5_000)) == "ERR line: a line has 4096 bytes at most"
+    reconnect()
+    expect ask_verbatim("JOBS") == "OK"
+    expect ask_verbatim("x".repeat(5_000)) == "ERR line: a line has 4096 bytes at most"
   })
 }
 
@@ -711,7 +724,7 @@ test "a name that isn't UTF-8 is refused as a name, and the connection stays ope
   with_server(() => {
     line = concat(["ROTA cook 2027-01-04 06:00 caf", [0xe9], " 14:00\n"])  // café, in Latin-1
     expect write_bytes("ann", line, 1s).bytes().starts_with("ERR name")
-    expect send("ann", "JOBS") == "OK"
+    expect ask_verbatim("JOBS") == "OK"
   })
 }
 
@@ -744,7 +757,7 @@ test "a meter or a stranger can't tell if there's a limit, a rota, an assumed le
   with_server(() => {
     with_nothing_saved = replies_to_outsiders("early")
     set_up_fitter()
-    expect ask("ASSUME press 94") == ["OK"]
+    expect_ok("ASSUME press 94")
     expect replies_to_outsiders("late") == with_nothing_saved
     expect ask("JOBS") == ["fitter", "OK"]
     expect ask("ASSUME") == ["press 94.0", "OK"]
