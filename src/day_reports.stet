@@ -41,7 +41,7 @@ pub fn Day.summary(self) -> List<Text> {
       == jobs[..at].filter(each => @basis.state.shift_on(each, @date) is not none)
 
     // Readings go on being saved during a long report.
-    turns.wait_for_next_row()
+    shutdown.pause_between_rows()
     shift = @basis.state.shift_on(job, @date) else continue
     rows.push(@with_latest_readings().row(job, shift))
   }

@@ -2,7 +2,6 @@
 // and assumed levels, whatever changes meanwhile.
 part day_reports, week_reports
 
-import tasks
 import time { Date }
 import zone { Zone }
 import server/saved_state
@@ -15,8 +14,8 @@ import ./layout { JobRow, WeekRow }
 import ./names { Name }
 import ./rejection { Rejection }
 import ./rota { Rota, Shift }
+import ./shutdown
 import ./state { AssumedLevels, database, State }
-import ./turns
 import ./week { WorkedDay }
 
 // All that a report rests on, whichever dates it covers.
@@ -119,7 +118,7 @@ fn Basis.assess(self, date: Date, shift: Shift) -> Exposure {
 
   stays = calendar.stays(shift, date, @clocks)
   minutes = store.read_state(copy @state, state => shift_minutes(state, @assumed, stays)) catch e {
-    if tasks.is_canceled() { fail Rejection.stopping }
+    shutdown.refuse_if_canceled()
     fail e
   }
 

@@ -1,11 +1,13 @@
 import error
 import sim
 import system { FakeDisk }
+import tasks
 import server/rules
 import server/saved_state_disk
 import ./minutes { Reading, UnixSecond }
 import ./rota { Stint }
 import ./samples { niosh }
+import ./turns
 
 with Fs, Disk, FileInfo, FileControl = FakeDisk.new(), turns.Turns = turns.one_at_a_time()
 

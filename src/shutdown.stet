@@ -1,5 +1,13 @@
 // Shares out a shutdown's time, so that every request that's waiting gets a reply. The time counts
-// once for the whole server, from the signal.
+// once for the whole server, from the signal, and `count_down` keeps it. A request gets
+// `Rejection.stopping` in one of three ways, depending on where it is when its time runs out:
+//
+// 1. If it hasn't begun, `if_in_time` refuses it.
+// 2. If it's a report that has begun, `if_in_time` cancels it, which only makes its waits fail. A
+//    report that's between two rows finds that out in `pause_between_rows`.
+// 3. One that's reading the store sees the read fail, and asks `refuse_if_canceled` why.
+//
+// The countdown shares the core with the requests, so turns.stet keeps them from making it late.
 import net { Signal }
 import tasks
 import ./rejection { Rejection }
@@ -44,9 +52,23 @@ pub fn count_down() {
 // saved.
 pub fn if_in_time<E>(is_report: Bool, respond: fn() -> List<Text> fails E) -> List<Text>
     fails E | Rejection {
-  if has_time(is_report) { turns.wait_to_begin() }
+  // A request that's already late skips the line, so a backlog is refused at once. Any other may
+  // become late while it waits there.
   if not has_time(is_report) { fail Rejection.stopping }
+  got_turn = turns.wait_to_begin()
+  if not got_turn or not has_time(is_report) { fail Rejection.stopping }
+
   if is_report { tasks.cancel_on_wake(time_ran_out, respond) } else { respond() }
+}
+
+// Lets other work run, and refuses the report if it was canceled.
+pub fn pause_between_rows() fails Rejection {
+  if not turns.wait_for_next_row() { fail :stopping }
+}
+
+// A read that failed because it was canceled mustn't be reported as a fault of the store.
+pub fn refuse_if_canceled() fails Rejection {
+  if tasks.is_canceled() { fail :stopping }
 }
 
 fn has_time(is_report: Bool) -> Bool {

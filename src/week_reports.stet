@@ -53,7 +53,7 @@ pub fn Week.summary(self) -> List<Text> {
       == jobs[..at].filter(each => not @shifts_of(each).is_empty())
 
     // Readings go on being saved during a long report.
-    turns.wait_for_next_row()
+    shutdown.pause_between_rows()
     shifts = @shifts_of(job)
     if shifts.is_empty() { continue }
     rows.push(@with_latest_readings().row(job, shifts))
