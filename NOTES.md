@@ -27,7 +27,6 @@ None.
 ## Other rules
 ### Readings
 - Every level counts toward a dose, however quiet.
-- A reading can't be struck out.
 - An area is what one meter hears, so a large hall is several areas. If METERS gives an area two
   tokens, as while one is being replaced, they count as one meter.
 - A meter's clock may be a minute fast, so a job can be called `within` up to a minute before its
@@ -73,5 +72,4 @@ None.
 ### Capacity
 - Hygienists' requests take turns, so one may wait for a row of each long report that's under way.
 - Readings are kept for good, and an old one is accepted at any time.
-- There may be 1,000 jobs with 4,000 rotas each. A request's line may have 4,096 bytes. A connection is
-  closed after 15 idle minutes.
+- There may be 1,000 jobs with 4,000 rotas each. A connection is closed after 15 idle minutes.

@@ -1,10 +1,11 @@
 # Factory noise dose collector
-A server that works out each job's daily and weekly noise dose. Meters send sound levels by UDP, and a hygienist connects by TCP to set the limit, the rotas and any assumed levels, read reports and try out changes.
+This server tells a factory's hygienist which jobs expose people to too much noise, and which areas that noise comes from. A meter in each area sends it sound levels by UDP. The hygienist connects by TCP, chooses a noise limit, and gives each job a rota, which says where it spends its shifts. The server then reports each job's dose for a day or a week, where 100% is all that the limit allows, and shows what a different rota would change.
 
 ## Try it
-Build it with `stet build`, and start it. Each meter has a token, which names its area. Use random tokens of 16 to 400 bytes, with no spaces.
+Build the server, and start it with one hygienist and two meters:
 
 ```sh
+stet build
 HYGIENISTS=ann:change-me-hygienist METERS=press:change-me-press-meter,packing:change-me-packing-meter \
   tmp/main --listen 127.0.0.1:9000 --meters 127.0.0.1:9001 --zone Europe/London --data data
 ```
@@ -55,6 +56,30 @@ TOTAL           71.9%   83.6       480           0           0
 change -140.6% of a full dose
 OK
 ```
+
+`LIMIT 85 3` allows 85 dB for eight hours, with an exchange rate of 3 dB, which is the rise that halves the allowed time. The setter gets over twice the allowed dose, nearly all of it at the press, and would be within the limit with one hour there in place of four. The driver's verdict is unknown, because the yard has no meter.
+
+## Running the server
+| Setting | What it gives |
+|-|-|
+| `--listen HOST:PORT` | The address where hygienists connect, by TCP. |
+| `--meters HOST:PORT` | The address where meters send readings, by UDP. |
+| `--zone NAME` | The factory's time zone, in which the rotas' times are read. |
+| `--data DIR` | The folder for the saved data, which is `data` if you leave this out. |
+| `HYGIENISTS` | An environment variable with `name:token` for each hygienist, separated by commas. |
+| `METERS` | An environment variable with `area:token` for each meter, separated by commas. |
+
+Use random tokens of 16 to 400 bytes, with no spaces. A meter's token tells the server which area a reading is from. Nothing is encrypted, so keep both ports on a network that you trust.
+
+The data folder holds the readings, the limit, the rotas and the assumed levels. The server creates it if it's missing, and only one server can use it at a time. To back it up, stop the server and copy the whole folder.
+
+| Exit code | Meaning |
+|-|-|
+| 0 | The server was told to stop, and did. |
+| 2 | A setting is missing or wrong. |
+| 3 | Another server is using the data folder. |
+| 4 | The saved data is damaged. |
+| 1 | Something else failed, such as listening on a port that's in use. |
 
 ## Reading a report
 The heading gives the limit, the exchange rate, and the zone in which the shifts were placed, as it was written after `--zone`.
@@ -110,7 +135,7 @@ A shift is local times and areas in turn, as in `22:00 press 02:00 packing 06:00
 
 A pattern is parts separated by the word `/`, as in `5x 06:00 press 14:00 / 2x off`. A part is a shift or `off`, for one day, or for several if it begins with a count. A pattern has 1 to 56 days, so a shift by itself applies every day.
 
-A name is 1 to 32 of a-z, 0-9, `-` and `_`. Nothing is encrypted, so keep both ports on a network that you trust.
+A name is 1 to 32 of a-z, 0-9, `-` and `_`.
 
 ## Stopping
 SIGTERM or Ctrl-C stops the server. It goes on answering the requests that have already arrived, and both of these times count once, from the signal:
@@ -119,8 +144,16 @@ SIGTERM or Ctrl-C stops the server. It goes on answering the requests that have 
 
 That answers up to 10,000 waiting requests in all, on up to 500 connections. Any connection that's left after 3.4 seconds is closed with no more replies. That can happen beyond those numbers, or if the client has stopped reading or the disk has stalled.
 
+## Limits
+- A split shift can't be entered. With `/` between its halves, it's taken as two days. With an unmetered area for the break, it's never `within`.
+- Two shifts in 24 hours are judged apart, so each may be `within` though together they're over a day's dose. The week counts both.
+- A false reading can't be struck out, and sending a quieter one doesn't replace it.
+- A request's line has 4,096 bytes at most, so a detailed 56-day pattern may not fit in it.
+- The server starts without a warning if a token can never work, such as one with a space in it, or if METERS is separated by `;` and not by commas. Those meters get no reply, and their minutes stay unmeasured.
+- If saved readings are damaged, the reports that need them are refused. A data file that's cut short after a crash can lose confirmed readings, with only a line in the log. So the data needs a backup.
+
 ## What's proved
-All of these rules have the same bounds:
+`stet prove` checks the rules below for every possible input. They all have the same bounds:
 - They're about the figures that the server works out. Reading a request, and printing and sending its reply, are only tested.
 - They take the store and the time zone library at their word, and don't promise that a request gets an answer.
 - A dose here is the exact sum of what the server takes each second to add. For a level that isn't a whole number of exchange rates from the limit, that comes from a rounded table, whose values are only tested.
@@ -173,15 +206,26 @@ All of these rules have the same bounds:
 - Setting or removing one rota, or one assumed level, does just that and leaves all the other saved data alone. That a command makes no other change besides is only tested.
 
 ## What's only tested
-- The formula's other values. They're compared with floating point at every level and exchange rate, for three limits, and exact arithmetic shows that none in the table is too small, which is what keeps a dose that's over from being missed.
-- That there's no other way for doses to be equal, or exactly 100%. src/dose.stet gives the reason, and tests try both under many limits and exchange rates.
-- Parsing, and that the reading or report is the one that was parsed. Refusing a reading from the future.
-- Sending the replies: that a refused or failed command gets `ERR` and not `OK`, and that a stranger's datagram goes unanswered.
-- Finding the jobs and the rota that's in force on a day, which are compared with a plain list, counting the days since that rota began, and using the limit and the assumed levels that are chosen now.
-- Times that the clocks skip, at every jump of every zone from 2000 to 2039.
-- Laying out reports, including shares, `8h_dB`, the order of jobs and of equal areas, and WHATIF's figure. test/zones_and_ties.py runs the owner's cases on the built server, and test/full_size.py compares a report of 1,000 jobs with a plain model.
-- Laying out a week, including its `>=` marks, `40h_dB`, the order of jobs and of equal areas, and WEEK WHATIF's figure. test/weeks.py runs the owner's cases on the built server, and test/week_model.py compares random patterns for 1,000 jobs with a plain model. slow/largest_week.sh, which the gate doesn't run, gives all of them the longest week.
-- The lists of assumed levels in ASSUME and under a heading, the quota of 100, and that a report is as before once they're all removed. test/assumed.py runs the owner's cases on the built server, and test/week_model.py compares its weeks both with no assumed levels and with 100.
-- That confirmed readings survive crashes, power failures and a bad disk, and that the limit, rotas and assumed levels survive a power failure. That a report fails, and a meter gets `ERR down`, if saved readings can't be read. That a report is finished if the server is only busy or the store is rewriting its files.
-- That a meter's token isn't taken for a hygienist's, or the other way round. That replies to meters and strangers don't depend on what's saved, and that no token is logged or saved.
-- That a shutdown answers every waiting request in time, and that a report which it cuts short gets `ERR stopping` and none of its rows. test/shutdown.py checks that on the built server, with 10,000 requests on one connection and on 500.
+The rest is checked on examples and generated inputs, by `stet test --scripts`. The tests in src/ use a simulated network, disk and clock, and the scripts in test/ run the built server.
+
+**The formula**
+- A second's dose is compared with floating point at every level and exchange rate, for three limits. Exact arithmetic shows that no value in the rounded table is too small, which is what keeps a dose that's over from being missed.
+- Doses that the formula makes equal always tie, and a dose of exactly 100% is never `over`, whichever levels make them up. src/dose.stet gives the reason, and tests try both under many limits and exchange rates.
+
+**Requests and replies**
+- Requests and readings are parsed correctly, and the server acts on the one that it parsed. It refuses a reading from the future.
+- A refused or failed command gets `ERR` and not `OK`, and a stranger's datagram goes unanswered.
+- A meter's token isn't taken for a hygienist's, or the other way round. Replies to meters and strangers don't depend on what's saved, and no token is logged or saved.
+- ASSUME lists the assumed levels, and refuses one for a 101st area.
+
+**Reports**
+- The server finds the same jobs, and the same rota for a day, as a plain list does. It counts the days since that rota began, and uses the limit and the assumed levels that are chosen now.
+- A time that the clocks skip means the moment of the jump. That's tried at every jump of every zone from 2000 to 2039.
+- Days and weeks are laid out correctly. That covers shares, `8h_dB` and `40h_dB`, the `>=` marks, the order of jobs and of equal areas, and a what-if's figure for the change. test/weeks.py, test/zones_and_ties.py and test/edge_cases.py check worked examples.
+- A report lists the assumed levels under its heading, and is as before once they're all removed. test/assumed.py checks worked examples.
+- Reports on 1,000 jobs agree with a plain model. test/full_size.py compares a day, and test/week_model.py compares weeks of random patterns, with no assumed levels and with 100. slow/largest_week.sh, which you run by hand, gives every job the longest week.
+
+**Failures and stopping**
+- Confirmed readings survive crashes, power failures and a disk that fails to write. The limit, the rotas and the assumed levels survive a power failure.
+- If saved readings can't be read, a report fails and a meter gets `ERR down`. A report is still finished if the server is only busy, or the store is rewriting its files.
+- A shutdown answers every waiting request in time, and a report that it cuts short gets `ERR stopping` and none of its rows. test/shutdown.py checks that with 10,000 requests, on one connection and on 500.
