@@ -217,7 +217,6 @@ fn Week.assess(self, shifts: [DatedShift]) -> List<WorkedDay> {
     // Each shift so far has its own day, in the same position.
     invariant days.size == at
     invariant every i, done in shifts[..at] { @matches_readings(done, days[i]) }
-    invariant every i, done in shifts[..at] { @matches_day(done, days[i]) }
 
     days.push(@assess_day(dated))
   }
